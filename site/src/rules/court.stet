@@ -1,0 +1,83 @@
+// Where the courtiers stand, and which of them are looking at you.
+//
+// They are building one enormous courtier out of themselves, since a triangle of eight rows holds
+// exactly sixty-four small ones. Each has a part to play in it, and they swap parts every round.
+
+pub const courtier_count = 64
+pub const spot_count = 96
+
+// The parts from here up make the giant's head. They keep their backs turned, to give it a face.
+pub const first_head_part = 48
+
+// The round in which the giant opens its eyes.
+pub const waking_round = 33
+
+pub type Courtier = Int where 0 <= it < courtier_count
+pub type Part = Int where 0 <= it < courtier_count
+pub type Spot = Int where 0 <= it < spot_count
+
+// How many times the court has moved since it was buried. It's 0 for as long as there's daylight.
+pub type Round = Size
+
+// A courtier stands on a spot about the palace until the giant has been built up to their part.
+pub type Place = standing(Spot) | stacked(Part)
+
+pub data Stance { courtier: Courtier, place: Place, is_watching: Bool }
+
+// They spend three rounds merely milling about.
+fn stacked_count(round: Round) -> Int { (3 * (round - 3)).clamp(0, courtier_count) }
+
+// One more turns to look in each of the first sixteen rounds, and two more in each of the rest.
+pub fn watcher_count(round: Round) -> Int { min(round + max(round - 16, 0), first_head_part) }
+
+// The multipliers only shuffle. Each shares no factor with the number that it's divided by.
+pub fn stance(part: Part, round: Round) -> Stance {
+  courtier = (37 * part + 27 * round) % courtier_count
+  spot = (35 * courtier + 41 * round) % spot_count
+  turn_to_look = (29 * part) % first_head_part
+  Stance {
+    courtier,
+    place: if part < stacked_count(round) { :stacked(part) } else { :standing(spot) },
+    is_watching: part < first_head_part and turn_to_look < watcher_count(round),
+  }
+}
+
+pub fn stances(round: Round) -> List<Stance> {
+  claim result.size == courtier_count
+  claim every part in 0..courtier_count { result[part] == stance(part, round) }
+
+  List.filled_by(courtier_count, part => stance(part, round))
+}
+
+pub proof fn everyone_stands_somewhere_new(part: Part, next_part: Part, round: Round, next: Round) {
+  require next == round + 1
+  require stance(part, round).courtier == stance(next_part, next).courtier
+  claim stance(part, round).place != stance(next_part, next).place
+}
+
+pub proof fn nobody_is_doubled_or_shares_a_place(one: Part, other: Part, round: Round) {
+  require one != other
+  claim stance(one, round).courtier != stance(other, round).courtier
+  claim stance(one, round).place != stance(other, round).place
+}
+
+// No part ever looks away again, and until the giant wakes there is always a part that turns to
+// look.
+pub proof fn more_are_watching_each_round(round: Round, next: Round) {
+  require next == round + 1
+  claim every part: Part {
+    if stance(part, round).is_watching { stance(part, next).is_watching }
+  }
+
+  claim if next < waking_round {
+    any part: Part {
+      stance(part, next).is_watching and not stance(part, round).is_watching
+    }
+  }
+
+  // Multiplying by 5 undoes the shuffle by 29, and so finds whose turn it is.
+  newcomer = (5 * watcher_count(round)) % first_head_part
+  prove if next < waking_round {
+    stance(newcomer, next).is_watching and not stance(newcomer, round).is_watching
+  }
+}
