@@ -1,0 +1,70 @@
+// The whole game is a count of the throws that have landed, and perhaps one more that's in the air.
+import ./court { Round, waking_round }
+import ./flight { Flight, Pull, burial_square }
+import ./grains { Square, last_square }
+
+// A pull that's gentler than this only shakes the board.
+pub const gentlest_throw = 5
+
+pub type Game { pub readonly throws: Size, pub readonly flight: Flight? = none }
+
+pub fn Game.new(throws: Size = 0) -> Game { Game { throws } }
+
+// The last square that has rice lying on it.
+pub fn Game.filled(self) -> Square { min(@throws + 1, last_square) }
+
+// The last square that the count includes. The count jumps when the grains are seen to split.
+pub fn Game.counted(self) -> Square {
+  has_split = @flight is some(current) and current.has_split()
+  if has_split { min(@filled() + 1, last_square) } else { @filled() }
+}
+
+pub fn Game.is_buried(self) -> Bool { @filled() >= burial_square }
+
+pub fn Game.is_hidden(self) -> Bool { @is_buried() and @flight is none }
+
+// The courtiers' places depend on this alone. Their first move follows the throw that buries them.
+pub fn Game.round(self) -> Round {
+  claim (result > 0) == @is_buried()
+  claim (result >= waking_round) == (@filled() == last_square)
+
+  max(@throws + 2 - burial_square, 0)
+}
+
+// Lets go of the board, and returns whether that threw the rice.
+pub fn Game.let_go(edit self, pull: Pull) -> Bool {
+  claim result == (old @flight is none and pull >= 5)
+  claim if result { @flight == Flight { square: @filled(), pull } }
+  claim if not result { identical(self, old self) }
+  claim @throws == old @throws
+
+  if @flight is not none or pull < gentlest_throw { return false }
+  @flight = Flight { square: @filled(), pull }
+  true
+}
+
+pub fn Game.advance(edit self, milliseconds: u16) {
+  // The courtiers move only while they're hidden, and they do so after every look.
+  claim if @round() != old @round() { @is_hidden() }
+  claim if @is_hidden() and not old @is_hidden() { @round() == old @round() + 1 }
+
+  // A flight lasts for exactly its duration, and then counts as one throw.
+  claim match old @flight {
+    none => identical(self, old self)
+    some(before) if before.elapsed + milliseconds < before.duration() => @throws == old @throws
+      and @flight == Flight { ..before, elapsed: before.elapsed + milliseconds }
+    some(_) => @throws == old @throws + 1 and @flight is none
+  }
+
+  // The count never goes back, and never skips a square.
+  claim old @counted() <= @counted() <= old @counted() + 1
+
+  current = @flight else return
+  elapsed = current.elapsed + milliseconds
+  if elapsed < current.duration() {
+    @flight = Flight { ..current, elapsed }
+  } else {
+    @flight = none
+    @throws += 1
+  }
+}
