@@ -1,0 +1,23 @@
+// Fits the stage to the canvas. On the stage, x is 0 at the palace's middle, and y runs downward.
+
+// This much of the stage always shows. A canvas of another shape shows more around it.
+const stage_width = 960.0
+const stage_height = 860.0
+
+// The size of the canvas, in CSS pixels.
+pub data Camera { width: F64, height: F64 }
+
+pub fn Camera.scale(self) -> F64 { min(@width / stage_width, @height / stage_height) }
+
+// The stage shows from `-reach` to `reach`.
+pub fn Camera.reach(self) -> F64 { @width / @scale() / 2.0 }
+
+// Most of a tall canvas's spare room goes to the sky.
+pub fn Camera.top(self) -> F64 { -0.85 * (@height / @scale() - stage_height) }
+
+pub fn Camera.bottom(self) -> F64 { @top() + @height / @scale() }
+
+test "the whole stage shows on any canvas" (width: u16, height: u16) {
+  camera = Camera { width: F64(width) + 1.0, height: F64(height) + 1.0 }
+  expect camera.reach() > 479.9 and camera.top() < 0.1 and camera.bottom() > 859.9
+}
