@@ -2,14 +2,91 @@
 
 @palette { color: #0d7f86 }
 
+:root {
+  --ink: #10343f;
+  --rice: #fffdf6;
+  --yellow: #ffd23f;
+  --coral: #ff8570;
+  --turquoise: #7fe0d4;
+  --font-heading: "Iowan Old Style", "Palatino Linotype", Palatino, Georgia, "DejaVu Serif", serif;
+}
+
 main {
   position: relative;
   display: grid;
   grid-template: minmax(0, 1fr) auto / minmax(0, 1fr);
   height: 100dvh;
+  background: var(--ink);
+  color: var(--rice);
 }
 
 canvas {
   width: 100%;
   height: 100%;
+  cursor: grab;
+  touch-action: none;
+  user-select: none;
+}
+
+canvas.held { cursor: grabbing }
+
+/* The plaque lies over the canvas, and lets a pull through. */
+main > header {
+  position: absolute;
+  top: 0;
+  left: 24px;
+  width: min(19rem, 30vw);
+  padding: 12px 16px;
+  border-bottom: 5px solid var(--coral);
+  background: var(--ink);
+  pointer-events: none;
+}
+
+h1 {
+  margin: 0 0 4px;
+  color: var(--yellow);
+  font-size: 1.5rem;
+}
+
+main p { margin: 0 }
+
+main > header p {
+  font-size: 1rem;
+  line-height: 1.35;
+}
+
+main > footer {
+  display: flex;
+  align-items: center;
+  gap: 18px;
+  min-height: 96px;
+  padding: 0 24px;
+}
+
+.squares {
+  display: grid;
+  flex: none;
+  grid-template: repeat(8, 1fr) / repeat(8, 1fr);
+  width: 64px;
+  aspect-ratio: 1;
+  outline: 2px solid var(--yellow);
+}
+
+.squares i { background: #14b3ab }
+.squares .dark-square { background: #0d7f86 }
+.squares .filled { background: var(--rice) }
+.squares .filled.dark-square { background: #dfd2b6 }
+
+.tally {
+  flex: 1;
+  min-width: 0;
+  color: var(--turquoise);
+  font-variant-numeric: lining-nums tabular-nums;
+}
+
+.total { font: 1.1rem / 1.25 var(--font-heading) }
+
+.total strong {
+  color: var(--rice);
+  font-size: min(2.4rem, 3.2vw);
 }

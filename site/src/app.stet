@@ -1,28 +1,16 @@
-import browser
-import ./drawing/scene
-import ./stage/camera { Camera }
+import ./courtyard { Courtyard }
+import ./play
+import ./tally { Tally }
 
 view Page() {
-  <main>
-    <canvas role="img" aria-label="A palace courtyard" on.mount={await animate(element)}></canvas>
+  <main class="dark" on.keydown={play.press_key(event)} on.keyup={play.lift_key(event)}>
+    <header>
+      <h1>"Under the Rice"</h1>
+      <p role="status">"Pull the board down and let go. Or hold the space bar."</p>
+    </header>
+    <Courtyard/>
+    <footer>
+      <Tally square={play.square}/>
+    </footer>
   </main>
-}
-
-fn animate(canvas: HTMLCanvasElement) {
-  context = canvas.get_context("2d") else return
-  loop {
-    scene.draw(context, fit(canvas))
-    _ = await Window.next_frame()
-  }
-}
-
-// Gives the canvas as many pixels as it covers. More than two to a CSS pixel would only cost time.
-fn fit(canvas: HTMLCanvasElement) -> Camera {
-  (width, height) = (F64(max(canvas.client_width, 1)), F64(max(canvas.client_height, 1)))
-  density = min(window.device_pixel_ratio, 2.0)
-  columns = (width * density).ceil().to_int_clamped(1, 8192)
-  rows = (height * density).ceil().to_int_clamped(1, 8192)
-  if canvas.width != columns { canvas.width = columns }
-  if canvas.height != rows { canvas.height = rows }
-  Camera { width, height }
 }

@@ -1,8 +1,96 @@
-import test_tabs { TestColor, css, open_tab }
+import test_tabs { css, wait }
+import ./player { canvas, fling, open_game, pull, total }
 
 with test_tabs
 
-test "the page opens on a turquoise sky" {
-  tab = open_tab("/")
-  expect tab.color_at(css("canvas"), 5.0, 5.0) == TestColor { r: 0x3c, g: 0xc8, b: 0xc0, a: 255 }
+test "pulling the board down and letting go fills the next square" {
+  tab = open_game()
+  expect tab.texts(css(".tally p")) == ["1 grain", "Square 1 of 64 holds 1"]
+  pull(tab, 120.0)
+  wait(2s)
+  expect total(tab) == "1"
+  tab.pointer_up()
+  wait(1s)
+  expect tab.texts(css(".tally p")) == ["3 grains", "Square 2 of 64 holds 2"]
+  expect tab.count(css(".filled")) == 2
+}
+
+test "a click, a nudge or a push upward throws nothing" {
+  tab = open_game()
+  for pixels in [0.0, 6.0, -150.0] {
+    fling(tab, pixels)
+    wait(1s)
+  }
+
+  expect total(tab) == "1"
+}
+
+test "twanging the board while the rice is in the air doesn't throw it twice" {
+  tab = open_game()
+  fling(tab, 200.0)
+  wait(300ms)
+  fling(tab, 200.0)
+  wait(3s)
+  expect total(tab) == "3"
+}
+
+test "a pull that begins during a flight can throw once the rice is down" {
+  tab = open_game()
+  fling(tab, 200.0)
+  pull(tab, 200.0)
+  wait(1s)
+  tab.pointer_up()
+  wait(1s)
+  expect total(tab) == "7"
+}
+
+test "the space bar and the down arrow each throw once, however long they repeat" {
+  tab = open_game()
+  for key in ["space", "down"] {
+    tab.key_down(key)
+    wait(300ms)
+    tab.key_repeat(key)
+    tab.key_up(key)
+    wait(1s)
+  }
+
+  expect total(tab) == "7"
+}
+
+test "Escape drops a pull, and the next one works" {
+  tab = open_game()
+  pull(tab, 200.0)
+  tab.press("escape")
+  tab.pointer_up()
+  wait(1s)
+  expect total(tab) == "1"
+  fling(tab, 200.0)
+  wait(1s)
+  expect total(tab) == "3"
+}
+
+test "a touch that's interrupted throws nothing, and the next one works" {
+  tab = open_game()
+  tab.finger_down(canvas(), 480.0, 400.0)
+  tab.finger_move(canvas(), 480.0, 600.0)
+  tab.cancel_touch()
+  wait(1s)
+  expect total(tab) == "1"
+  fling(tab, 200.0)
+  wait(1s)
+  expect total(tab) == "3"
+}
+
+test "neither a second finger nor a key can let go for the first finger" {
+  tab = open_game()
+  tab.finger_down(canvas(), 480.0, 400.0)
+  tab.finger_move(canvas(), 480.0, 600.0)
+  tab.finger_down(canvas(), 700.0, 400.0, finger: 2)
+  tab.finger_up(finger: 2)
+  tab.press("space")
+  wait(1s)
+  expect total(tab) == "1"
+  tab.finger_up()
+  wait(1s)
+  expect total(tab) == "3"
 }

@@ -38,6 +38,20 @@ pub fn Pen.line(self, paint: Paint, width: F64, points: [Point]) {
   @stroke(paint, width)
 }
 
+pub fn Pen.arc(
+  self,
+  paint: Paint,
+  width: F64,
+  center: Point,
+  radius: F64,
+  from: F64 = 0.0,
+  to: F64 = tau,
+) {
+  @context.begin_path()
+  @context.arc(center.x, center.y, radius, from, to)
+  @stroke(paint, width)
+}
+
 // A rectangle that's centered on `x`.
 pub fn Pen.block(self, paint: Paint, x: F64, width: F64, top: F64, bottom: F64) {
   @context.fill_style = @colors[Int(paint)]

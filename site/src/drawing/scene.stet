@@ -1,11 +1,27 @@
 // Draws one frame, from the back of the stage to the front.
 import browser
+import ../rules/world { World }
 import ../stage/camera { Camera }
+import ../stage/geometry { ramp }
+import ../stage/sheet { Sheet }
+import ./board
 import ./palace
 import ./pen { Pen }
 
-pub fn draw(context: CanvasRenderingContext2D, camera: Camera) {
+pub fn draw(context: CanvasRenderingContext2D, camera: Camera, world: World) {
   zoom = camera.scale() * F64(context.canvas.width) / camera.width
   context.set_transform(zoom, 0, 0, zoom, zoom * camera.reach(), -zoom * camera.top())
-  palace.draw(Pen(context, 0.0), camera)
+  pen = Pen(context, 0.0)
+  sheet = sheet_of(world)
+  palace.draw(pen, camera)
+  board.draw(pen, sheet)
+  board.draw_ring(pen, sheet.ring(), world.hand.pull())
+  if world.game.throws == 0 and world.game.flight is none {
+    board.draw_hint(pen, sheet.ring(), world.seconds)
+  }
+}
+
+fn sheet_of(world: World) -> Sheet {
+  load = 50.0 * ramp(world.fullness(), 4.0, 26.0) * (1.0 - world.lift())
+  Sheet { sag: 14.0 + load + world.bounce.offset, lean: world.sway.offset }
 }

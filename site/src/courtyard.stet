@@ -1,0 +1,43 @@
+// The canvas, and the loop that keeps it moving.
+import browser
+import ./drawing/scene
+import ./play
+import ./stage/camera { Camera }
+
+// A hidden tab gets no frames. Limiting the gap keeps a look from running out while nobody's there.
+const longest_frame = 250
+
+pub view Courtyard() {
+  <canvas
+    role="img"
+    aria-label="An elastic chessboard hangs across a palace courtyard."
+    class.held={play.world.hand is not :empty}
+    on.pointerdown={play.grab(event)}
+    on.pointermove={play.drag(event)}
+    on.pointerup={play.lift_pointer(event)}
+    on.pointercancel={play.lose_grip()}
+    on.mount={await animate(element)}
+  ></canvas>
+}
+
+fn animate(canvas: HTMLCanvasElement) {
+  context = canvas.get_context("2d") else return
+  var last_frame = (await Window.next_frame()).round()
+  loop {
+    scene.draw(context, fit(canvas), play.world)
+    now = (await Window.next_frame()).round()
+    play.advance(u16((now - last_frame).to_int_clamped(0, longest_frame)))
+    last_frame = now
+  }
+}
+
+// Gives the canvas as many pixels as it covers. More than two to a CSS pixel would only cost time.
+fn fit(canvas: HTMLCanvasElement) -> Camera {
+  (width, height) = (F64(max(canvas.client_width, 1)), F64(max(canvas.client_height, 1)))
+  density = min(window.device_pixel_ratio, 2.0)
+  columns = (width * density).ceil().to_int_clamped(1, 8192)
+  rows = (height * density).ceil().to_int_clamped(1, 8192)
+  if canvas.width != columns { canvas.width = columns }
+  if canvas.height != rows { canvas.height = rows }
+  Camera { width, height }
+}

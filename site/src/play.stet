@@ -1,0 +1,62 @@
+// The page's state, and what the pointer, the keys and the clock do to it.
+import ./rules/game { Game }
+import ./rules/world { World }
+
+// Only the pointer or the key that took hold of the board can move it or let it go.
+type Grip = pointer(id: Int, x: F64, y: F64) | key(name: Text)
+
+pub var world = World { game: Game() }
+pub live square = @world.game.counted()
+
+var grip: Grip? = none
+
+pub fn advance(milliseconds: u16) { _ = @world.advance(milliseconds) }
+
+pub fn grab(event: PointerEvent) {
+  if @grip is not none or event.button != 0 { return }
+  @grip = :pointer(event.id, event.x, event.y)
+  @world.hand = :dragging(0.0, 0.0)
+}
+
+pub fn drag(event: PointerEvent) {
+  if @grip is some(:pointer(id, x, y)) and id == event.id {
+    full_drag = (0.3 * event.height).clamp(80.0, 200.0)
+    @world.hand = :dragging((event.y - y) / full_drag, (event.x - x) / full_drag)
+  }
+}
+
+pub fn lift_pointer(event: PointerEvent) {
+  if @grip is some(:pointer(id, _, _)) and id == event.id { let_go() }
+}
+
+pub fn press_key(event: KeyEvent) {
+  if event.key == "Escape" { lose_grip() }
+  if event.key is not (" " | "ArrowDown") or event.ctrl or event.alt or event.meta { return }
+  event.prevent_default()
+  if @grip is not none or event.repeat { return }
+  @grip = :key(event.key)
+  @world.hand = :pressing(0)
+}
+
+pub fn lift_key(event: KeyEvent) {
+  if @grip is some(:key(name)) and name == event.key { let_go() }
+}
+
+fn let_go() {
+  @grip = none
+  _ = @world.let_go()
+}
+
+// A pull that's interrupted throws nothing.
+pub fn lose_grip() {
+  @grip = none
+  @world.hand = :empty
+}
+
+// A key that's let go in another window is never reported.
+task lose_grip_on_leaving {
+  loop {
+    await Window.wait_for(["blur"])
+    lose_grip()
+  }
+}

@@ -1,0 +1,28 @@
+// The steps that the page tests share.
+import test_tabs { BrowserTab, css, open_blank_tab, wait }
+
+pub fn canvas() -> Text { css("canvas") }
+
+// In this window the canvas is 960 by 860, so a pixel is one of the stage's units.
+pub fn open_game() -> BrowserTab {
+  tab = open_blank_tab()
+  tab.resize(960, 956)
+  tab.visit("/")
+  tab.set_frame_rate(10)
+  wait(200ms)
+  tab
+}
+
+// Grabs the board and drags it down. The hardest pull is 200 pixels.
+pub fn pull(tab: BrowserTab, pixels: F64) {
+  tab.point_at(canvas(), 480.0, 500.0)
+  tab.pointer_down()
+  tab.point_at(canvas(), 480.0, 500.0 + pixels)
+}
+
+pub fn fling(tab: BrowserTab, pixels: F64) {
+  pull(tab, pixels)
+  tab.pointer_up()
+}
+
+pub fn total(tab: BrowserTab) -> Text { tab.texts(css("#total")).join("") }
