@@ -2,11 +2,13 @@
 import browser
 import ../rules/world { World }
 import ../stage/camera { Camera }
-import ../stage/geometry { ramp }
+import ../stage/geometry { mix, ramp }
+import ../stage/heaps
 import ../stage/sheet { Sheet }
 import ./board
 import ./palace
 import ./pen { Pen }
+import ./rice
 
 pub fn draw(context: CanvasRenderingContext2D, camera: Camera, world: World) {
   zoom = camera.scale() * F64(context.canvas.width) / camera.width
@@ -15,6 +17,7 @@ pub fn draw(context: CanvasRenderingContext2D, camera: Camera, world: World) {
   sheet = sheet_of(world)
   palace.draw(pen, camera)
   board.draw(pen, sheet)
+  draw_heaps(pen, sheet, world)
   board.draw_ring(pen, sheet.ring(), world.hand.pull())
   if world.game.throws == 0 and world.game.flight is none {
     board.draw_hint(pen, sheet.ring(), world.seconds)
@@ -24,4 +27,12 @@ pub fn draw(context: CanvasRenderingContext2D, camera: Camera, world: World) {
 fn sheet_of(world: World) -> Sheet {
   load = 50.0 * ramp(world.fullness(), 4.0, 26.0) * (1.0 - world.lift())
   Sheet { sag: 14.0 + load + world.bounce.offset, lean: world.sway.offset }
+}
+
+// The first few grains are drawn large, so that they can be followed by eye.
+fn draw_heaps(pen: Pen, sheet: Sheet, world: World) {
+  size = mix(12.0, 7.0, ramp(world.fullness(), 1.0, 9.0))
+  for helping in heaps.helpings(sheet, world.game.filled(), world.game.flight) {
+    rice.draw_helping(pen, helping, size)
+  }
 }

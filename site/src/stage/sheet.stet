@@ -1,5 +1,4 @@
 // The shape of the rubber board.
-import ../rules/grains { Square }
 import ./geometry { Point, mix }
 
 // `sag` and `lean` say how far the board's middle has gone down and to the right.
@@ -11,11 +10,6 @@ pub fn Sheet.point(self, file: F64, rank: F64) -> Point {
   give = (1.0 - 0.66 * across * across) * mix(1.0, 0.72, back)
   half_width = mix(352.0, 268.0, back) - 0.1 * @sag.abs()
   Point(across * half_width + @lean * give, mix(520.0, 328.0, back) + @sag * give)
-}
-
-// The squares are filled from the front, so that large heaps don't hide small ones.
-pub fn Sheet.middle_of(self, square: Square) -> Point {
-  @point(F64((square - 1) % 8) + 0.5, F64((square - 1) / 8) + 0.5)
 }
 
 pub fn Sheet.ring(self) -> Point { @point(4.0, 0.0).moved(0.0, 56.0) }
