@@ -1,3 +1,6 @@
+import widgets/dialog
+import widgets/tooltips
+import ./controls { Controls }
 import ./courtyard { Courtyard }
 import ./play
 import ./tally { Tally }
@@ -11,6 +14,9 @@ view Page() {
     <Courtyard/>
     <footer>
       <Tally square={play.square}/>
+      <Controls/>
     </footer>
+    <dialog.ConfirmDialog/>
+    <tooltips.Tooltips/>
   </main>
 }

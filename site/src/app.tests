@@ -94,3 +94,39 @@ test "neither a second finger nor a key can let go for the first finger" {
   wait(1s)
   expect total(tab) == "3"
 }
+
+test "the rice is still there after a reload" {
+  tab = open_game(square: 9)
+  fling(tab, 100.0)
+  wait(2s)
+  tab.reload()
+  expect total(tab) == "1,023"
+}
+
+test "a save that makes no sense gives a new game" {
+  expect total(open_game(square: each(-4, 900))) == "1"
+}
+
+test "starting over asks first, and then ends even a flight" {
+  tab = open_game(square: 40)
+  tab.click("Start over")
+  tab.click("Cancel")
+  expect total(tab) == "1,099,511,627,775"
+
+  fling(tab, 200.0)
+  tab.click("Start over")
+  tab.click("Sweep it away")
+  wait(6s)
+  expect total(tab) == "1"
+  tab.reload()
+  expect total(tab) == "1"
+}
+
+test "the space bar on a button presses it, and leaves the board alone" {
+  tab = open_game(square: 3)
+  tab.press_in("Start over", "space")
+  wait(1s)
+  expect tab.is_visible("Sweep away all the rice?")
+  tab.click("Cancel")
+  expect total(tab) == "7"
+}

@@ -1,16 +1,37 @@
 // The page's state, and what the pointer, the keys and the clock do to it.
+import json { Json }
+import storage
 import ./rules/game { Game }
+import ./rules/grains { last_square }
 import ./rules/world { World }
 
 // Only the pointer or the key that took hold of the board can move it or let it go.
 type Grip = pointer(id: Int, x: F64, y: F64) | key(name: Text)
 
-pub var world = World { game: Game() }
+// Throws after the ending aren't worth keeping.
+data Progress { throws: Int = 0 } where 0 <= throws <= last_square
+Progress is Json
+
+live progress = storage.slot("progress", Progress {}, shows_notice: false)
+
+pub var world = World { game: Game(throws: @progress.value.throws) }
 pub live square = @world.game.counted()
 
 var grip: Grip? = none
 
-pub fn advance(milliseconds: u16) { _ = @world.advance(milliseconds) }
+pub fn advance(milliseconds: u16) {
+  if @world.advance(milliseconds) == :landing { save() }
+}
+
+fn save() {
+  @progress.set(Progress { throws: min(@world.game.throws, last_square) })
+}
+
+pub fn start_over() {
+  @grip = none
+  @world = World { game: Game() }
+  save()
+}
 
 pub fn grab(event: PointerEvent) {
   if @grip is not none or event.button != 0 { return }

@@ -1,0 +1,31 @@
+import icons { Icon }
+import widgets/dialog
+import ./play
+
+pub view Controls() {
+  // Here the space bar presses a button, and mustn't pull the board as well.
+  <div class="controls" on.keydown={if event.key == " " { event.stop_propagation() }}>
+    <button
+      class="ghost icon"
+      aria-label="Start over"
+      data-tip="Start over"
+      disabled={play.square == 1}
+      on.click={ask_to_start_over()}
+    >
+      <Icon name={icons.rotate_ccw}/>
+    </button>
+  </div>
+}
+
+action ask_to_start_over() {
+  skip if running
+
+  play.lose_grip()
+  is_sure = await dialog.confirm(
+    "Sweep away all the rice?",
+    detail: "You'll begin again with one grain.",
+    accept: "Sweep it away",
+    is_destructive: true,
+  )
+  if is_sure { play.start_over() }
+}
