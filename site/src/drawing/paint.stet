@@ -12,8 +12,8 @@ pub table Paint  | by_day: u32 | by_lamplight: u32 {
   shaded_wall    | 0xec6a5c    | 0x38223a
   doorway        | 0xb8443f    | 0x24182d
   window         | 0x0f6f78    | 0xffc94a
-  floor          | 0xffd45e    | 0x5b4148
-  tile           | 0xffc845    | 0x523a44
+  floor          | 0xffe27f    | 0x5b4148
+  tile           | 0xffd868    | 0x523a44
   trim           | 0xffdf70    | 0x7d5a4d
   coral          | 0xe8443c    | 0xf4604f
   dark_coral     | 0xb8322f    | 0xa83a3e

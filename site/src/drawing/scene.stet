@@ -2,10 +2,12 @@
 import browser
 import ../rules/world { World }
 import ../stage/camera { Camera }
+import ../stage/crowd
 import ../stage/geometry { mix, ramp }
 import ../stage/heaps
 import ../stage/sheet { Sheet }
 import ./board
+import ./courtiers
 import ./palace
 import ./pen { Pen }
 import ./rice
@@ -16,6 +18,7 @@ pub fn draw(context: CanvasRenderingContext2D, camera: Camera, world: World) {
   pen = Pen(context, 0.0)
   sheet = sheet_of(world)
   palace.draw(pen, camera)
+  for figure in crowd.figures(world, camera.reach()) { courtiers.draw(pen, figure) }
   board.draw(pen, sheet)
   draw_heaps(pen, sheet, world)
   board.draw_ring(pen, sheet.ring(), world.hand.pull())

@@ -1,0 +1,98 @@
+import math { pi }
+import ../rules/court { Courtier, first_head_part }
+import ../stage/crowd { Figure, courtier_height, courtier_width }
+import ../stage/geometry { Point, both_sides, scatter }
+import ./paint { Paint }
+import ./pen { Pen }
+
+const leg_length = 7.0
+const origin = Point(0.0, 0.0)
+
+pub fn draw(pen: Pen, figure: Figure) {
+  match figure.stance.place {
+    :standing(_) => draw_standing(pen, figure)
+    :stacked(part) => draw_stacked(pen, figure, is_in_head: part >= first_head_part)
+  }
+}
+
+// A robe's own color, and that of its lining.
+fn robe(courtier: Courtier) -> (Paint, Paint) {
+  if scatter(courtier, 5) < 0.5 { (:coral, :dark_coral) } else { (:turquoise, :dark_turquoise) }
+}
+
+fn draw_standing(pen: Pen, figure: Figure) {
+  pen.faded(0.16, () => pen.oval(:ink, figure.foot, 24.0 - 0.25 * figure.hop, 3.5))
+  inward = -figure.foot.x.sign()
+  tilt = inward * figure.hop / 220.0
+  pen.placed(figure.foot.moved(0.0, -leg_length - figure.hop), tilt, 1.0, () => {
+    draw_body(pen, figure.stance.courtier, kick: figure.hop / 5.0)
+    draw_hat(pen, figure.stance.courtier)
+    if figure.stance.is_watching {
+      draw_stare(pen, Point(0.0, -29.0))
+    } else {
+      draw_profile(pen, inward)
+    }
+  })
+}
+
+fn draw_body(pen: Pen, courtier: Courtier, kick: F64) {
+  (cloth, lining) = robe(courtier)
+  width = 0.86 * courtier_width
+  for side in both_sides {
+    pen.line(:ink, 2.5, [Point(side * 7.0, -1.0), Point(side * (7.0 + kick), leg_length - 1.0)])
+  }
+
+  pen.triangle(cloth, origin, width, courtier_height)
+  pen.triangle(lining, origin, 0.34 * width, 0.44 * courtier_height)
+  pen.triangle(:gold, Point(0.0, -0.42 * courtier_height), 0.58 * width, 0.58 * courtier_height)
+}
+
+fn draw_hat(pen: Pen, courtier: Courtier) {
+  (cloth, lining) = robe(courtier)
+  crown = Point(0.0, 8.0 - courtier_height)
+  match courtier % 3 {
+    0 => pen.onion_dome(lining, crown, 21.0, 19.0)
+    1 => pen.block(:ink, 0.0, 11.0, crown.y - 13.0, crown.y)
+    else => pen.half_disc(cloth, crown, 11.0)
+  }
+}
+
+// `facing` is 1 for a courtier who faces right, and -1 for one who faces left.
+fn draw_profile(pen: Pen, facing: F64) {
+  pen.polygon(:gold, [Point(0.0, -38.0), Point(facing * 19.0, -35.0), Point(0.0, -25.0)])
+  pen.disc(:ink, Point(facing * 3.0, -35.0), 1.9)
+  pen.arc(:ink, 1.5, Point(facing * 6.0, -30.0), 4.0, from: 0.15 * pi, to: 0.85 * pi)
+}
+
+fn draw_stare(pen: Pen, bridge: Point) {
+  for side in both_sides { pen.disc(:ink, bridge.moved(side * 7.5, 0.0), 8.8) }
+  for side in both_sides {
+    pen.disc(:rice, bridge.moved(side * 7.5, 0.0), 7.2)
+    pen.disc(:ink, bridge.moved(side * 7.0, 0.0), 2.9)
+  }
+}
+
+// In the giant they pull their hoods up, and those in its head turn their backs.
+fn draw_stacked(pen: Pen, figure: Figure, is_in_head: Bool) {
+  (cloth, lining) = if is_in_head {
+    (Paint.yellow, Paint.gold)
+  } else {
+    robe(figure.stance.courtier)
+  }
+
+  height = if figure.is_upside_down { -courtier_height } else { courtier_height }
+  pen.triangle(
+    if figure.is_upside_down { lining } else { cloth },
+    figure.foot,
+    courtier_width,
+    height,
+  )
+  if is_in_head { return }
+
+  bridge = figure.foot.moved(0.0, -0.3 * height)
+  if figure.stance.is_watching { return draw_stare(pen, bridge) }
+  from = if figure.is_upside_down { pi } else { 0.0 }
+  for side in both_sides {
+    pen.arc(:ink, 1.6, bridge.moved(side * 7.0, 0.0), 4.0, from: from, to: from + pi)
+  }
+}

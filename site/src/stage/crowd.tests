@@ -1,0 +1,44 @@
+import ../rules/game { Game }
+
+fn crowd_at(round: Int, reach: F64) -> List<Figure> {
+  figures(World { game: Game(throws: 30 + round) }, reach).sorted_by(it => it.stance.courtier)
+}
+
+fn middle(figure: Figure) -> Point {
+  figure.foot.moved(0.0, if figure.is_upside_down { 17.0 } else { -17.0 })
+}
+
+fn gap(one: Figure, other: Figure) -> F64 {
+  (middle(one).x - middle(other).x).hypot(middle(one).y - middle(other).y)
+}
+
+test "everyone is on the canvas, clear of the others, and plainly somewhere new" {
+  reach = each(480.0, 800.0, 2000.0)
+  for round in 1..=40 {
+    (before, now) = (crowd_at(round - 1, reach), crowd_at(round, reach))
+    for i, figure in now {
+      expect figure.foot.x.abs() < reach - 20.0
+      expect gap(figure, before[i]) > 25.0
+      expect now[..i].all(other => gap(figure, other) > 25.0)
+    }
+  }
+}
+
+fn hoppers(square: Int) -> Int {
+  world = World { game: Game(throws: square - 1), seconds_since_landing: 0.33 }
+  figures(world, 800.0).count(it => it.hop > 0.0)
+}
+
+test "everyone hops at first, then only those above the rice, and then nobody" {
+  expect hoppers(2) == 64
+  expect 0 < hoppers(26) < hoppers(20) < 64
+  expect hoppers(30) == 0
+}
+
+test "nobody stirs from the start of a look to its end" {
+  var world = World { game: Game(throws: each(31..=64)), hand: :dragging(1.0, 0.0) }
+  world.seconds_since_landing = 0.0
+  before = figures(world, 800.0)
+  expect world.let_go()
+  while world.advance(100) != :landing { expect figures(world, 800.0) == before }
+}
