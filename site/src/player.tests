@@ -27,3 +27,15 @@ pub fn fling(tab: BrowserTab, pixels: F64) {
 }
 
 pub fn total(tab: BrowserTab) -> Text { tab.texts(css("#total")).join("") }
+
+// The color at a point on the stage, as it shows when the camera is level.
+pub fn color(tab: BrowserTab, x: F64, y: F64) -> Int {
+  pixel = tab.color_at(canvas(), 480.0 + x, y)
+  (pixel.r << 16) | (pixel.g << 8) | pixel.b
+}
+
+// Rice and its shadows are the only things that are pale in all three channels.
+pub fn is_rice(tab: BrowserTab, x: F64, y: F64) -> Bool {
+  pixel = tab.color_at(canvas(), 480.0 + x, y)
+  pixel.r > 215 and pixel.g > 200 and pixel.b > 170
+}

@@ -1,4 +1,4 @@
-import ../stage/geometry { mix }
+import ../stage/geometry { mix, ramp }
 
 // Every color on the stage, as it is in the sun and as it is by lamplight under the rice.
 pub table Paint  | by_day: u32 | by_lamplight: u32 {
@@ -30,8 +30,10 @@ pub table Paint  | by_day: u32 | by_lamplight: u32 {
 
 // The paint as CSS writes it. `dusk` runs from 0 in the sun to 1 by lamplight.
 pub fn Paint.at(self, dusk: F64) -> Text {
+  // Yellow turns muddy on its way to teal, so these two change over quickly.
+  share = if self is :sun | :window { ramp(dusk, 0.23, 0.24) } else { dusk }
   channels = [16, 8, 0].map(
-    shift => mix(F64((@by_day >> shift) & 255), F64((@by_lamplight >> shift) & 255), dusk).round()
+    shift => mix(F64((@by_day >> shift) & 255), F64((@by_lamplight >> shift) & 255), share).round()
   )
   "rgb({channels[0]} {channels[1]} {channels[2]})"
 }

@@ -24,7 +24,7 @@ fn repeats(camera: Camera, spacing: F64) -> List<(Int, F64)> {
 
 fn draw_sky(pen: Pen, camera: Camera) {
   pen.block(:sky, 0.0, 2.0 * camera.reach(), camera.top(), floor)
-  pen.disc(:sun, Point(0.72 * camera.reach(), 130.0 + 0.4 * camera.top()), 74.0)
+  pen.disc(:sun, Point(0.68 * camera.reach(), 130.0), 74.0)
   for (i, x) in repeats(camera, 520.0) {
     foot = Point(x + 90.0 * scatter(i, 1), 130.0 + 110.0 * scatter(i, 2))
     pen.half_disc(:cloud, foot, 46.0)

@@ -3,39 +3,63 @@ import browser
 import ../rules/world { World }
 import ../stage/camera { Camera }
 import ../stage/crowd
-import ../stage/geometry { mix, ramp }
+import ../stage/drift { Drift, level }
+import ../stage/geometry { Point, mix, ramp }
 import ../stage/heaps
 import ../stage/sheet { Sheet }
 import ./board
 import ./courtiers
+import ./dunes
 import ./palace
 import ./pen { Pen }
 import ./rice
 
-pub fn draw(context: CanvasRenderingContext2D, camera: Camera, world: World) {
+pub fn draw(context: CanvasRenderingContext2D, level_camera: Camera, world: World) {
+  camera = level_camera.following(world)
   zoom = camera.scale() * F64(context.canvas.width) / camera.width
   context.set_transform(zoom, 0, 0, zoom, zoom * camera.reach(), -zoom * camera.top())
-  pen = Pen(context, 0.0)
-  sheet = sheet_of(world)
+  (pen, sheet, drift) = (Pen(context, 0.0), Sheet(world), Drift(world, camera))
+
+  if not world.game.is_hidden() { draw_court(Pen(context, dusk(world)), camera, sheet, world) }
+  if world.game.is_buried() {
+    pen.block(:sky, 0.0, 2.0 * camera.reach(), camera.top(), max(drift.crest + 400.0, camera.top()))
+  } else {
+    draw_heaps(pen, sheet, world)
+  }
+
+  dunes.draw(pen, drift)
+  dunes.draw_fringe(pen, drift, world)
+  draw_handle(pen, sheet, world)
+}
+
+// The thicker the rice overhead, the darker it is underneath.
+fn dusk(world: World) -> F64 {
+  if world.game.is_buried() { return 1.0 }
+  ramp(world.fullness(), 20.0, 33.0) * ramp(world.lift(), 0.3, 0.9)
+}
+
+fn draw_court(pen: Pen, camera: Camera, sheet: Sheet, world: World) {
   palace.draw(pen, camera)
   for figure in crowd.figures(world, camera.reach()) { courtiers.draw(pen, figure) }
   board.draw(pen, sheet)
-  draw_heaps(pen, sheet, world)
-  board.draw_ring(pen, sheet.ring(), world.hand.pull())
-  if world.game.throws == 0 and world.game.flight is none {
-    board.draw_hint(pen, sheet.ring(), world.seconds)
-  }
-}
-
-fn sheet_of(world: World) -> Sheet {
-  load = 50.0 * ramp(world.fullness(), 4.0, 26.0) * (1.0 - world.lift())
-  Sheet { sag: 14.0 + load + world.bounce.offset, lean: world.sway.offset }
 }
 
 // The first few grains are drawn large, so that they can be followed by eye.
 fn draw_heaps(pen: Pen, sheet: Sheet, world: World) {
-  size = mix(12.0, 7.0, ramp(world.fullness(), 1.0, 9.0))
+  size = mix(12.0, 7.0, ramp(world.fullness(), 1.0, 6.0))
   for helping in heaps.helpings(sheet, world.game.filled(), world.game.flight) {
     rice.draw_helping(pen, helping, size)
   }
+}
+
+// The ring floats up with the drift, so that there's always something to grab.
+fn draw_handle(pen: Pen, sheet: Sheet, world: World) {
+  Point { x, y } = sheet.ring()
+  depth = mix(10.0, 250.0, ramp(world.fullness(), 22.0, 32.0))
+  ring = Point(x, min(y, level(world.fullness()) + depth + world.bounce.offset))
+  opacity = if sheet.hoisted > 0.0 { ramp(world.lift(), 0.5, 0.0) } else { 1.0 }
+  pen.faded(opacity, () => board.draw_ring(pen, ring, world.hand.pull()))
+
+  is_new_to_it = world.game.throws == 0 or world.game.round() == 1
+  if is_new_to_it and world.game.flight is none { board.draw_hint(pen, ring, world.seconds) }
 }

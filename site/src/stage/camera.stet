@@ -1,11 +1,19 @@
 // Fits the stage to the canvas. On the stage, x is 0 at the palace's middle, and y runs downward.
+import ../rules/world { World }
+import ./geometry { ramp }
 
 // This much of the stage always shows. A canvas of another shape shows more around it.
 const stage_width = 960.0
 const stage_height = 860.0
 
-// The size of the canvas, in CSS pixels.
-pub data Camera { width: F64, height: F64 }
+// The canvas's size is in CSS pixels. `tilt` is how far the camera looks up, in the stage's units.
+pub data Camera { width: F64, height: F64, tilt: F64 = 0.0 }
+
+// It looks up to keep some sky above the rice, and ducks to see underneath.
+pub fn Camera.following(self, world: World) -> Camera {
+  full_tilt = max(300.0 + @top(), 0.0)
+  Camera { ..self, tilt: full_tilt * ramp(world.fullness(), 26.0, 32.0) * (1.0 - world.lift()) }
+}
 
 pub fn Camera.scale(self) -> F64 { min(@width / stage_width, @height / stage_height) }
 
@@ -13,7 +21,7 @@ pub fn Camera.scale(self) -> F64 { min(@width / stage_width, @height / stage_hei
 pub fn Camera.reach(self) -> F64 { @width / @scale() / 2.0 }
 
 // Most of a tall canvas's spare room goes to the sky.
-pub fn Camera.top(self) -> F64 { -0.85 * (@height / @scale() - stage_height) }
+pub fn Camera.top(self) -> F64 { -0.85 * (@height / @scale() - stage_height) - @tilt }
 
 pub fn Camera.bottom(self) -> F64 { @top() + @height / @scale() }
 

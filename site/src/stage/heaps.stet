@@ -105,14 +105,20 @@ fn heap_on(sheet: Sheet, square: Square, size: F64) -> Heap {
 
 fn resting(sheet: Sheet, square: Square, index: Int) -> Grain {
   Heap { foot, radius } = heap_on(sheet, square, 1.0)
-  Point { x, y } = sunflower(index, grains_drawn(square))
-  center = if radius == 0.0 {
-    foot.moved(26.0 * x, 7.0 * y)
-  } else {
-    foot.moved(0.92 * radius * x, -0.5 * radius * (1.0 - x.abs()) * (1.0 + y))
-  }
+  if radius == 0.0 { return in_rows(foot, index, grains_drawn(square)) }
 
+  Point { x, y } = sunflower(index, grains_drawn(square))
+  center = foot.moved(0.92 * radius * x, -0.5 * radius * (1.0 - x.abs()) * (1.0 + y))
   Grain { center, angle: 2.4 * scatter(index, square) - 1.2 }
+}
+
+// Grains that are too few for a heap lie in one or two rows, where they can be counted.
+fn in_rows(middle: Point, index: Int, count: Int) -> Grain {
+  rows = if count > 4 { 2 } else { 1 }
+  columns = count / rows
+  right = (F64(index / rows) - F64(columns - 1) / 2.0) * min(15.0, 70.0 / F64(columns))
+  down = (F64(index % rows) - F64(rows - 1) / 2.0) * 14.0
+  Grain { center: middle.moved(right, down), angle: 0.4 * scatter(index, count) - 1.15 }
 }
 
 // Where a square's rice hangs. It drifts a little, so that a long hang doesn't look stuck.

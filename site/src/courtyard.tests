@@ -1,0 +1,113 @@
+// These tests read the canvas's pixels.
+import test_tabs { BrowserTab, wait }
+import ./player { color, fling, is_rice, open_game, pull }
+import ./rules/game { Game }
+import ./rules/world { World }
+import ./stage/crowd
+
+with test_tabs
+
+const lamplit_window = 0xffc94a
+const white = 0xfffdf6
+
+fn shows_lit_palace(tab: BrowserTab) -> Bool { color(tab, -316.0, 395.0) == lamplit_window }
+
+// Looks for the white of an eye on each courtier's face.
+fn staring_faces(tab: BrowserTab, square: Int) -> Int {
+  var found = 0
+  for figure in crowd.figures(World { game: Game(throws: square - 1) }, 480.0) {
+    is_standing = figure.stance.place is :standing(_)
+    down = if is_standing { -36.0 } else if figure.is_upside_down { 15.0 } else { -15.0 }
+    if is_rice(tab, figure.foot.x + 12.3, figure.foot.y + down) { found += 1 }
+  }
+
+  found
+}
+
+fn colors_across_the_crowd(tab: BrowserTab) -> List<Int> {
+  var colors = List<Int>()
+  for x in -460..460 by 20 { colors.push(color(tab, F64(x), 790.0)) }
+  colors
+}
+
+test "the first grain lies on the first square, and a throw puts two on the second" {
+  tab = open_game()
+  expect color(tab, -302.0, 515.0) == white and not is_rice(tab, -223.0, 518.0)
+  fling(tab, 100.0)
+  wait(4s)
+  expect [-302.0, -223.0, -208.0].map(x => is_rice(tab, x, 517.0)) == [true, true, true]
+  expect not is_rice(tab, -137.0, 520.0)
+}
+
+test "white covers the stairs, then the roofs, then the horizon" {
+  stairs = open_game(square: 22)
+  expect is_rice(stairs, 100.0, 645.0) and not is_rice(stairs, -440.0, 260.0)
+  stairs.close()
+  horizon = open_game(square: 32)
+  expect [-478.0, -200.0, 200.0, 478.0].all(x => is_rice(horizon, x, 330.0))
+}
+
+test "not even the hardest pull uncovers the buried palace" {
+  tab = open_game(square: each(32, 64))
+  pull(tab, 300.0)
+  wait(500ms)
+  for y in [600.0, 850.0] {
+    expect [-470.0, -316.0, 100.0, 470.0].all(x => is_rice(tab, x, y))
+  }
+}
+
+test "a harder pull shows the lit palace for longer, whatever was thrown before it" {
+  set_time_limit(120s)
+  tab = open_game(square: 40)
+  var frames_seen = List<Int>()
+  for pixels in [200.0, 20.0, 110.0, 100.0] {
+    expect not shows_lit_palace(tab)
+    fling(tab, pixels)
+    var frames = 0
+    for _ in 0..56 {
+      wait(100ms)
+      if shows_lit_palace(tab) { frames += 1 }
+    }
+
+    frames_seen.push(frames)
+  }
+
+  expect 5 < frames_seen[1] < frames_seen[3] < frames_seen[2] < frames_seen[0]
+}
+
+test "the courtiers keep still during a look, and have moved by the next" {
+  tab = open_game(square: 33)
+  fling(tab, 200.0)
+  wait(700ms)
+  first_sight = colors_across_the_crowd(tab)
+  fling(tab, 50.0)
+  wait(3900ms)
+  expect colors_across_the_crowd(tab) == first_sight
+  wait(1s)
+  fling(tab, 200.0)
+  wait(1s)
+  expect shows_lit_palace(tab) and colors_across_the_crowd(tab) != first_sight
+}
+
+test "every look shows more staring faces than the one before" {
+  set_time_limit(240s)
+  tab = open_game(square: 32)
+  tab.set_frame_rate(4)
+  for square in 32..=63 {
+    fling(tab, 10.0)
+    wait(1s)
+    expect staring_faces(tab, square) == if square <= 47 { square - 31 } else { 2 * square - 78 }
+    wait(1500ms)
+  }
+}
+
+test "a look waits while the tab is hidden" {
+  tab = open_game(square: 40)
+  fling(tab, 100.0)
+  wait(1s)
+  tab.hide()
+  wait(1m)
+  tab.show()
+  wait(200ms)
+  expect shows_lit_palace(tab)
+}
