@@ -111,3 +111,15 @@ test "a look waits while the tab is hidden" {
   wait(200ms)
   expect shows_lit_palace(tab)
 }
+
+test "the giant opens its eyes and offers its grain only once the board is full" {
+  tab = open_game(square: 63)
+  for is_awake in [false, true] {
+    fling(tab, 20.0)
+    wait(1s)
+    expect [color(tab, -75.0, 418.0), color(tab, 75.0, 418.0), color(tab, 341.0, 346.0)].all(
+      it => (it == white) == is_awake
+    )
+    wait(1500ms)
+  }
+}

@@ -1,12 +1,11 @@
 import math { pi }
 import ../rules/court { Courtier, first_head_part }
 import ../stage/crowd { Figure, courtier_height, courtier_width }
-import ../stage/geometry { Point, both_sides, scatter }
+import ../stage/geometry { Point, both_sides, origin, scatter }
 import ./paint { Paint }
 import ./pen { Pen }
 
 const leg_length = 7.0
-const origin = Point(0.0, 0.0)
 
 pub fn draw(pen: Pen, figure: Figure) {
   match figure.stance.place {

@@ -1,6 +1,7 @@
 // Draws one frame, from the back of the stage to the front.
 import browser
 import ../rules/world { World }
+import ../stage/borrowings { borrowings }
 import ../stage/camera { Camera }
 import ../stage/crowd
 import ../stage/drift { Drift, level }
@@ -12,6 +13,7 @@ import ./courtiers
 import ./dunes
 import ./palace
 import ./pen { Pen }
+import ./props
 import ./rice
 
 pub fn draw(context: CanvasRenderingContext2D, level_camera: Camera, world: World) {
@@ -39,8 +41,13 @@ fn dusk(world: World) -> F64 {
 }
 
 fn draw_court(pen: Pen, camera: Camera, sheet: Sheet, world: World) {
+  (borrowed, is_awake) = (borrowings(world.game.round()), world.game.is_giant_awake())
   palace.draw(pen, camera)
+  props.draw_carpet(pen, world.game.round())
+  for item in borrowed.filter(it => not it.is_in_front()) { props.draw(pen, item, is_awake) }
   for figure in crowd.figures(world, camera.reach()) { courtiers.draw(pen, figure) }
+  for item in borrowed.filter(it => it.is_in_front()) { props.draw(pen, item, is_awake) }
+  if is_awake { props.draw_gift(pen, world.seconds) }
   board.draw(pen, sheet)
 }
 

@@ -31,6 +31,8 @@ pub fn Game.round(self) -> Round {
   max(@throws + 2 - burial_square, 0)
 }
 
+pub fn Game.is_giant_awake(self) -> Bool { @round() >= waking_round }
+
 // Lets go of the board, and returns whether that threw the rice.
 pub fn Game.let_go(edit self, pull: Pull) -> Bool {
   claim result == (old @flight is none and pull >= 5)

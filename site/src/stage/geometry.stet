@@ -8,6 +8,7 @@ pub fn Point.toward(self, other: Point, share: F64) -> Point {
   Point(mix(@x, other.x, share), mix(@y, other.y, share))
 }
 
+pub const origin = Point(0.0, 0.0)
 pub const both_sides = [-1.0, 1.0]
 
 pub fn mix(from: F64, to: F64, share: F64) -> F64 { from + (to - from) * share }
