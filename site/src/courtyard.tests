@@ -123,3 +123,8 @@ test "the giant opens its eyes and offers its grain only once the board is full"
     wait(1500ms)
   }
 }
+
+test "the sky over the rice turns yellow, then coral, then dark" {
+  (square, sky) = each((33, 0x3cc8c0), (41, 0xffd23f), (46, 0xff8570), (60, 0x10343f))
+  expect color(open_game(square: square), 470.0, 10.0) == sky
+}

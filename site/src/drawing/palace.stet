@@ -1,6 +1,7 @@
 // The palace and the land behind it, apart from the pieces that the courtiers carry off.
 import ../stage/camera { Camera }
 import ../stage/geometry { Point, both_sides, scatter }
+import ./heavens { draw_cloud }
 import ./pen { Pen }
 
 const terrace = 640.0
@@ -26,10 +27,7 @@ fn draw_sky(pen: Pen, camera: Camera) {
   pen.block(:sky, 0.0, 2.0 * camera.reach(), camera.top(), floor)
   pen.disc(:sun, Point(0.68 * camera.reach(), 130.0), 74.0)
   for (i, x) in repeats(camera, 520.0) {
-    foot = Point(x + 90.0 * scatter(i, 1), 130.0 + 110.0 * scatter(i, 2))
-    pen.half_disc(:cloud, foot, 46.0)
-    pen.half_disc(:cloud, foot.moved(-56.0, 0.0), 28.0)
-    pen.half_disc(:cloud, foot.moved(54.0, 0.0), 33.0)
+    draw_cloud(pen, Point(x + 90.0 * scatter(i, 1), 130.0 + 110.0 * scatter(i, 2)))
   }
 }
 

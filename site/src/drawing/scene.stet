@@ -11,6 +11,7 @@ import ../stage/sheet { Sheet }
 import ./board
 import ./courtiers
 import ./dunes
+import ./heavens
 import ./palace
 import ./pen { Pen }
 import ./props
@@ -24,11 +25,12 @@ pub fn draw(context: CanvasRenderingContext2D, level_camera: Camera, world: Worl
 
   if not world.game.is_hidden() { draw_court(Pen(context, dusk(world)), camera, sheet, world) }
   if world.game.is_buried() {
-    pen.block(:sky, 0.0, 2.0 * camera.reach(), camera.top(), max(drift.crest + 400.0, camera.top()))
+    heavens.draw_sky(pen, camera, drift, world.fullness())
   } else {
     draw_heaps(pen, sheet, world)
   }
 
+  heavens.draw_sights(pen, drift, world.fullness(), world.seconds)
   dunes.draw(pen, drift)
   dunes.draw_fringe(pen, drift, world)
   draw_handle(pen, sheet, world)
@@ -62,7 +64,7 @@ fn draw_heaps(pen: Pen, sheet: Sheet, world: World) {
 // The ring floats up with the drift, so that there's always something to grab.
 fn draw_handle(pen: Pen, sheet: Sheet, world: World) {
   Point { x, y } = sheet.ring()
-  depth = mix(10.0, 250.0, ramp(world.fullness(), 22.0, 32.0))
+  depth = mix(10.0, 200.0, ramp(world.fullness(), 22.0, 32.0))
   ring = Point(x, min(y, level(world.fullness()) + depth + world.bounce.offset))
   opacity = if sheet.hoisted > 0.0 { ramp(world.lift(), 0.5, 0.0) } else { 1.0 }
   pen.faded(opacity, () => board.draw_ring(pen, ring, world.hand.pull()))
