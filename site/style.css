@@ -55,6 +55,17 @@ main > header p {
   line-height: 1.35;
 }
 
+.gift {
+  margin-top: 10px;
+  border: 0;
+  background: var(--yellow);
+  color: var(--ink);
+  font-weight: 700;
+  pointer-events: auto;
+}
+
+.controls button:enabled { color: var(--rice) }
+
 main > footer {
   display: flex;
   align-items: center;

@@ -1,5 +1,6 @@
-import test_tabs { css, wait }
+import test_tabs { BrowserTab, css, wait }
 import ./player { canvas, fling, open_game, pull, total }
+import ./rules/grains { double_on_paper }
 
 with test_tabs
 
@@ -122,6 +123,16 @@ test "starting over asks first, and then ends even a flight" {
   expect total(tab) == "1"
 }
 
+test "the space bar pulls the board again after starting over" {
+  tab = open_game(square: 5)
+  tab.click("Start over")
+  tab.click("Sweep it away")
+  wait(200ms)
+  tab.press("space")
+  wait(1s)
+  expect total(tab) == "3"
+}
+
 test "the space bar on a button presses it, and leaves the board alone" {
   tab = open_game(square: 3)
   tab.press_in("Start over", "space")
@@ -129,4 +140,49 @@ test "the space bar on a button presses it, and leaves the board alone" {
   expect tab.is_visible("Sweep away all the rice?")
   tab.click("Cancel")
   expect total(tab) == "7"
+}
+
+fn caption(tab: BrowserTab) -> Text { tab.texts(css("header p")).join("") }
+
+test "a whole game shows every count exactly, and ends with a grain for the next" {
+  set_time_limit(300s)
+  tab = open_game()
+  tab.resize(400, 400)
+  tab.set_frame_rate(4)
+  var here = "1", in_all = "1"
+  for square in 2..=64 {
+    tab.press("space")
+    wait(if square < 20 { 1500ms } else { 2500ms })
+    (here, in_all) = (double_on_paper(here, 0), double_on_paper(in_all, 1))
+    expect tab.texts(css(".tally p")) == ["{in_all} grains", "Square {square} of 64 holds {here}"]
+    expect tab.count(css(".filled")) == square
+  }
+
+  expect not tab.is_visible("Take the grain")
+
+  tab.press("space")
+  wait(2500ms)
+  expect total(tab) == "18,446,744,073,709,551,615"
+  tab.reload()
+  expect caption(tab) == "They kept one grain back. It's for your first square."
+  tab.click("Take the grain")
+  expect total(tab) == "1"
+  tab.press("space")
+  wait(1500ms)
+  expect total(tab) == "3"
+}
+
+test "the plaque counts those who are looking at you, but only while you can see them" {
+  (square, line) = each(
+    (32, "One of them is looking at you."),
+    (33, "2 of them are looking at you."),
+    (63, "48 of them are looking at you."),
+    (64, "It is looking at you. It has something for you."),
+  )
+  tab = open_game(square: square)
+  fling(tab, 10.0)
+  wait(1s)
+  expect caption(tab) == line
+  wait(1500ms)
+  expect not caption(tab).contains("looking at you")
 }

@@ -3,13 +3,13 @@ import widgets/dialog
 import ./play
 
 pub view Controls() {
-  // Here the space bar presses a button, and mustn't pull the board as well.
-  <div class="controls" on.keydown={if event.key == " " { event.stop_propagation() }}>
+  <div class="controls">
     <button
       class="ghost icon"
       aria-label="Start over"
       data-tip="Start over"
       disabled={play.square == 1}
+      on.keydown={play.keep_space_for_button(event)}
       on.click={ask_to_start_over()}
     >
       <Icon name={icons.rotate_ccw}/>

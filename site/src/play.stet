@@ -59,6 +59,11 @@ pub fn press_key(event: KeyEvent) {
   @world.hand = :pressing(0)
 }
 
+// On a button, the space bar presses that button, and mustn't pull the board as well.
+pub fn keep_space_for_button(event: KeyEvent) {
+  if event.key == " " { event.stop_propagation() }
+}
+
 pub fn lift_key(event: KeyEvent) {
   if @grip is some(:key(name)) and name == event.key { let_go() }
 }

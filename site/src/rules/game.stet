@@ -13,10 +13,11 @@ pub fn Game.new(throws: Size = 0) -> Game { Game { throws } }
 // The last square that has rice lying on it.
 pub fn Game.filled(self) -> Square { min(@throws + 1, last_square) }
 
+fn Game.has_split(self) -> Bool { @flight is some(current) and current.has_split() }
+
 // The last square that the count includes. The count jumps when the grains are seen to split.
 pub fn Game.counted(self) -> Square {
-  has_split = @flight is some(current) and current.has_split()
-  if has_split { min(@filled() + 1, last_square) } else { @filled() }
+  if @has_split() { min(@filled() + 1, last_square) } else { @filled() }
 }
 
 pub fn Game.is_buried(self) -> Bool { @filled() >= burial_square }
@@ -32,6 +33,11 @@ pub fn Game.round(self) -> Round {
 }
 
 pub fn Game.is_giant_awake(self) -> Bool { @round() >= waking_round }
+
+// This is true from the first sight of the giant awake.
+pub fn Game.is_grain_offered(self) -> Bool {
+  @round() > waking_round or (@is_giant_awake() and @has_split())
+}
 
 // Lets go of the board, and returns whether that threw the rice.
 pub fn Game.let_go(edit self, pull: Pull) -> Bool {
