@@ -3,7 +3,18 @@ import widgets/dialog
 import ./play
 
 pub view Controls() {
+  live sound_label = if play.is_muted { "Unmute" } else { "Mute" }
+
   <div class="controls">
+    <button
+      class="ghost icon"
+      aria-label={@sound_label}
+      data-tip={@sound_label}
+      on.keydown={play.keep_space_for_button(event)}
+      on.click={play.toggle_sound()}
+    >
+      <Icon name={if play.is_muted { icons.volume_x } else { icons.volume_2 }}/>
+    </button>
     <button
       class="ghost icon"
       aria-label="Start over"

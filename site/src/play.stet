@@ -3,7 +3,9 @@ import json { Json }
 import storage
 import ./rules/game { Game }
 import ./rules/grains { last_square }
+import ./rules/music { Note }
 import ./rules/world { World }
+import ./speaker { Speaker }
 
 // Only the pointer or the key that took hold of the board can move it or let it go.
 type Grip = pointer(id: Int, x: F64, y: F64) | key(name: Text)
@@ -13,14 +15,32 @@ data Progress { throws: Int = 0 } where 0 <= throws <= last_square
 Progress is Json
 
 live progress = storage.slot("progress", Progress {}, shows_notice: false)
+live muted = storage.slot("muted", false, shows_notice: false)
 
 pub var world = World { game: Game(throws: @progress.value.throws) }
 pub live square = @world.game.counted()
+pub live is_muted = @muted.value
 
 var grip: Grip? = none
 
 pub fn advance(milliseconds: u16) {
-  if @world.advance(milliseconds) == :landing { save() }
+  happening = @world.advance(milliseconds) else return
+  match happening {
+    :split => sound(music.at_the_top(@world.game))
+    :landing => {
+      save()
+      sound(music.patter(@square))
+    }
+  }
+}
+
+fn sound(notes: [Note]) {
+  if not @is_muted { Speaker.play(notes) }
+}
+
+pub fn toggle_sound() {
+  @muted.set(not @is_muted)
+  Speaker.hush()
 }
 
 fn save() {
@@ -28,6 +48,7 @@ fn save() {
 }
 
 pub fn start_over() {
+  Speaker.hush()
   @grip = none
   @world = World { game: Game() }
   save()
@@ -70,6 +91,7 @@ pub fn lift_key(event: KeyEvent) {
 
 fn let_go() {
   @grip = none
+  sound(music.twang(@world.game.filled(), @world.hand.pull()))
   _ = @world.let_go()
 }
 
