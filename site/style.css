@@ -101,3 +101,47 @@ main > footer {
   color: var(--rice);
   font-size: min(2.4rem, 3.2vw);
 }
+
+.controls { display: flex }
+
+/* An upright screen has sky to spare, so the plaque runs across it. */
+@media (max-aspect-ratio: 4 / 5) {
+  main > header {
+    left: 0;
+    width: 100%;
+  }
+}
+
+@media (max-width: 700px) or (max-height: 500px) {
+  h1 { font-size: 1.15rem }
+  main > header p { font-size: 0.875rem }
+
+  main > footer {
+    gap: 12px;
+    min-height: 64px;
+    padding: 0 16px;
+  }
+
+  .squares { width: 40px }
+  #square { font-size: 0.8rem }
+}
+
+/* On a phone the count has a line to itself, since it grows to twenty digits. */
+@media (max-width: 560px) {
+  main > footer {
+    flex-wrap: wrap;
+    row-gap: 6px;
+    padding-block: 8px 12px;
+  }
+
+  .tally { display: contents }
+
+  .total {
+    order: -1;
+    width: 100%;
+    font-size: 3.6vw;
+  }
+
+  .total strong { font-size: 4.8vw }
+  #square { flex: 1; font-size: 2.9vw }
+}

@@ -1,0 +1,15 @@
+import test_tabs { css, wait }
+import ./player { open_game }
+
+with test_tabs
+
+test "all twenty digits and both buttons fit on any screen" {
+  tab = open_game(square: 64)
+  for (width, height) in [(320, 560), (390, 760), (568, 320), (768, 1024), (1366, 768)] {
+    tab.resize(width, height)
+    wait(100ms)
+    for part in ["main", "footer", ".total", "header"] {
+      expect not tab.overflows_horizontally(css(part))
+    }
+  }
+}
