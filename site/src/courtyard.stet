@@ -24,7 +24,8 @@ fn animate(canvas: HTMLCanvasElement) {
   context = canvas.get_context("2d") else return
   var last_frame = (await Window.next_frame()).round()
   loop {
-    scene.draw(context, fit(canvas), play.world)
+    wants_calm = Window.matches_media("(prefers-reduced-motion: reduce)")
+    scene.draw(context, fit(canvas), if wants_calm { play.world.calmed() } else { play.world })
     now = (await Window.next_frame()).round()
     play.advance(u16((now - last_frame).to_int_clamped(0, longest_frame)))
     last_frame = now

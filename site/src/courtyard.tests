@@ -128,3 +128,14 @@ test "the sky over the rice turns yellow, then coral, then dark" {
   (square, sky) = each((33, 0x3cc8c0), (41, 0xffd23f), (46, 0xff8570), (60, 0x10343f))
   expect color(open_game(square: square), 470.0, 10.0) == sky
 }
+
+test "the courtiers hop after a landing, unless less motion is asked for" {
+  wants_calm = each(false, true)
+  tab = open_game()
+  tab.set_reduced_motion(wants_calm)
+  wait(100ms)
+  at_rest = colors_across_the_crowd(tab)
+  fling(tab, 100.0)
+  wait(1s)
+  expect (colors_across_the_crowd(tab) == at_rest) == wants_calm
+}

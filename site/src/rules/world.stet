@@ -59,3 +59,9 @@ pub fn World.lift(self) -> F64 { @game.flight?.lift() else 0.0 }
 pub fn World.fullness(self) -> F64 {
   F64(@game.filled()) + F64(@game.counted() - @game.filled()) * (@game.flight?.parting() else 0.0)
 }
+
+// The same world without its hops, its wobble or its drifting sky. The rice still flies.
+pub fn World.calmed(self) -> World {
+  if @hand is :empty { return World { game: @game } }
+  World { game: @game, hand: @hand, bounce: @bounce, sway: @sway }
+}
