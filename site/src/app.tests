@@ -186,3 +186,17 @@ test "the plaque counts those who are looking at you, but only while you can see
   wait(1500ms)
   expect not caption(tab).contains("looking at you")
 }
+
+test "the board still throws after some random fumbling" {
+  set_time_limit(240s)
+  tab = open_game(square: each(2, 32))
+  tab.resize(400, 400)
+  tab.set_frame_rate(4)
+  tab.run_random_steps(25)
+  tab.press("escape")
+  wait(6s)
+  filled = tab.count(css(".filled"))
+  tab.press("down")
+  wait(3s)
+  expect tab.count(css(".filled")) == filled + 1
+}
