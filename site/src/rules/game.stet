@@ -7,6 +7,10 @@ import ./grains { Square, last_square }
 pub const gentlest_throw = 5
 
 pub type Game { pub readonly throws: Size, pub readonly flight: Flight? = none }
+  // The rice in the air is the rice that was on the board, and it's never overdue.
+  claim if @flight is some(current) {
+    current.square == @filled() and current.elapsed < current.duration()
+  }
 
 pub fn Game.new(throws: Size = 0) -> Game { Game { throws } }
 
@@ -30,6 +34,19 @@ pub fn Game.round(self) -> Round {
   claim (result >= waking_round) == (@filled() == last_square)
 
   max(@throws + 2 - burial_square, 0)
+}
+
+// The other claims are worded with these questions, so this says what each of them means.
+pub proof fn the_game_is_its_throws(game: Game) {
+  claim game.filled() == min(game.throws + 1, 64)
+  claim game.counted() == match game.flight {
+    some(current) if current.elapsed >= current.rise_time() => min(game.throws + 2, 64)
+    else => game.filled()
+  }
+
+  claim game.is_buried() == (game.throws >= 31)
+  claim game.is_hidden() == (game.throws >= 31 and game.flight is none)
+  claim game.round() == max(game.throws - 30, 0)
 }
 
 pub fn Game.is_giant_awake(self) -> Bool { @round() >= waking_round }
