@@ -1,4 +1,4 @@
-import ./rules/grains { Square, in_full, last_square, on_square, total }
+import ./rules/grains { Square, written_square, written_total }
 
 pub view Tally(square: Square) {
   <div class="squares" aria-hidden="true">
@@ -10,9 +10,9 @@ pub view Tally(square: Square) {
   </div>
   <div class="tally">
     <p class="total">
-      <strong id="total">{in_full(total(square))}</strong>
+      <strong id="total">{written_total(square)}</strong>
       if square == 1 { " grain" } else { " grains" }
     </p>
-    <p id="square">"Square {square} of {last_square} holds {in_full(on_square(square))}"</p>
+    <p id="square">{written_square(square)}</p>
   </div>
 }

@@ -17,8 +17,24 @@ pub proof fn the_count_is_exact(square: Square) {
   claim total(64) == 18_446_744_073_709_551_615
 }
 
+// The large number under the picture.
+pub fn written_total(square: Square) -> Text {
+  claim result == decimal_with_commas((1 << square) - 1)
+
+  in_full(total(square))
+}
+
+// The smaller line that goes with it.
+pub fn written_square(square: Square) -> Text {
+  claim result == "Square {square} of 64 holds " + decimal_with_commas(1 << (square - 1))
+
+  "Square {square} of {last_square} holds {in_full(on_square(square))}"
+}
+
 // Writes every digit of a count, in groups of three.
-pub fn in_full(count: u64) -> Text {
+fn in_full(count: u64) -> Text {
+  claim result == decimal_with_commas(count)
+
   if count < 1000 { return "{count}" }
   "{in_full(count / 1000)},{(count % 1000).zero_pad(3)}"
 }
