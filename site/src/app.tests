@@ -187,6 +187,45 @@ test "the plaque counts those who are looking at you, but only while you can see
   expect not caption(tab).contains("looking at you")
 }
 
+// The plaque counts the watchers from a buried throw until its landing. A frame takes 100 ms.
+fn expect_flight_of(tab: BrowserTab, frames: Int) {
+  wait(100ms * (frames - 1))
+  expect caption(tab).contains("looking at you")
+  wait(100ms)
+  expect not caption(tab).contains("looking at you")
+}
+
+test "a key throws by how long it was held" {
+  set_time_limit(120s)
+  tab = open_game(square: 40)
+  tab.resize(400, 400)
+
+  // These are pulls of 12, 60 and 100, and each point adds 36 ms to a flight of 1,812.
+  for (held, frames) in [(0ms, 23), (600ms, 40), (1500ms, 55)] {
+    tab.key_down("space")
+    wait(held)
+    tab.key_repeat("space")
+    tab.key_up("space")
+    expect_flight_of(tab, frames)
+  }
+}
+
+test "a drag throws by where it ends, and a short window needs less of one" {
+  set_time_limit(120s)
+  tab = open_game(square: 40)
+  tab.resize(600, 464)
+
+  // This canvas is 400 pixels tall, so these are pulls of 25, 50 and 100.
+  for (pixels, frames) in [(30.0, 28), (60.0, 37), (120.0, 55)] {
+    tab.point_at(canvas(), 300.0, 200.0)
+    tab.pointer_down()
+    tab.point_at(canvas(), 300.0, 390.0)
+    tab.point_at(canvas(), 450.0, 200.0 + pixels)
+    tab.pointer_up()
+    expect_flight_of(tab, frames)
+  }
+}
+
 test "the board still throws after some random fumbling" {
   set_time_limit(240s)
   tab = open_game(square: each(2, 32))

@@ -3,6 +3,7 @@ import json { Json }
 import storage
 import ./rules/game { Game }
 import ./rules/grains { last_square }
+import ./rules/hand { Hand }
 import ./rules/music { Note }
 import ./rules/world { World }
 import ./speaker { Speaker }
@@ -57,15 +58,16 @@ pub fn start_over() {
 pub fn grab(event: PointerEvent) {
   if @grip is not none or event.button != 0 { return }
   @grip = :pointer(event.id, event.x, event.y)
-  @world.hand = :dragging(0.0, 0.0)
+  @world.hand = :dragging(0, 0.0)
 }
 
 pub fn drag(event: PointerEvent) {
   if @grip is some(:pointer(id, x, y)) and id == event.id {
-    full_drag = (0.3 * event.height).clamp(80.0, 200.0)
-    @world.hand = :dragging((event.y - y) / full_drag, (event.x - x) / full_drag)
+    @world.hand = Hand.dragged(whole_pixels(event.y - y), event.x - x, whole_pixels(event.height))
   }
 }
+
+fn whole_pixels(length: F64) -> Int { length.round().to_int_clamped() }
 
 pub fn lift_pointer(event: PointerEvent) {
   if @grip is some(:pointer(id, _, _)) and id == event.id { let_go() }

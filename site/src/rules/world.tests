@@ -1,5 +1,5 @@
 test "a throw splits once and then lands once" {
-  var world = World { game: Game(), hand: :dragging(0.5, 0.0) }
+  var world = World { game: Game(), hand: :dragging(50, 0.0) }
   expect world.let_go()
   var heard = List<Happening>()
   for _ in 0..100 {
@@ -10,7 +10,7 @@ test "a throw splits once and then lands once" {
 }
 
 test "a held board follows the hand" {
-  var world = World { game: Game(), hand: :dragging(1.0, 0.0) }
+  var world = World { game: Game(), hand: :dragging(100, 0.0) }
   _ = world.advance(500)
   expect world.bounce.offset.is_near(103.0, 0.1)
 }

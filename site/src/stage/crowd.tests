@@ -36,7 +36,7 @@ test "everyone hops at first, then only those above the rice, and then nobody" {
 }
 
 test "nobody stirs from the start of a look to its end" {
-  var world = World { game: Game(throws: each(31..=64)), hand: :dragging(1.0, 0.0) }
+  var world = World { game: Game(throws: each(31..=64)), hand: :dragging(100, 0.0) }
   world.seconds_since_landing = 0.0
   before = figures(world, 800.0)
   expect world.let_go()

@@ -14,7 +14,7 @@ test "the drift only ever rises" {
 
 test "no spilled rice shows before the board overflows, even in the air" {
   camera = screens[each(0..3)]
-  var world = World { game: Game(throws: each(0, 11)), hand: :dragging(1.0, 0.0) }
+  var world = World { game: Game(throws: each(0, 11)), hand: :dragging(100, 0.0) }
   expect world.let_go()
   while world.advance(50) != :landing {
     drift = Drift(world, camera)
