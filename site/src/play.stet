@@ -18,7 +18,7 @@ Progress is Json
 live progress = storage.slot("progress", Progress {}, shows_notice: false)
 live muted = storage.slot("muted", false, shows_notice: false)
 
-pub var world = World { game: Game(throws: @progress.value.throws) }
+pub var world = World(throws: @progress.value.throws)
 pub live square = @world.game.counted()
 pub live is_muted = @muted.value
 
@@ -51,19 +51,19 @@ fn save() {
 pub fn start_over() {
   Speaker.hush()
   @grip = none
-  @world = World { game: Game() }
+  @world = World()
   save()
 }
 
 pub fn grab(event: PointerEvent) {
   if @grip is not none or event.button != 0 { return }
   @grip = :pointer(event.id, event.x, event.y)
-  @world.hand = :dragging(0, 0.0)
+  @world.set_hand(:dragging(0, 0.0))
 }
 
 pub fn drag(event: PointerEvent) {
   if @grip is some(:pointer(id, x, y)) and id == event.id {
-    @world.hand = Hand.dragged(whole_pixels(event.y - y), event.x - x, whole_pixels(event.height))
+    @world.set_hand(Hand.dragged(whole_pixels(event.y - y), event.x - x, whole_pixels(event.height)))
   }
 }
 
@@ -79,7 +79,7 @@ pub fn press_key(event: KeyEvent) {
   event.prevent_default()
   if @grip is not none or event.repeat { return }
   @grip = :key(event.key)
-  @world.hand = :pressing(0)
+  @world.set_hand(:pressing(0))
 }
 
 // On a button, the space bar presses that button, and mustn't pull the board as well.
@@ -100,7 +100,7 @@ fn let_go() {
 // A pull that's interrupted throws nothing.
 pub fn lose_grip() {
   @grip = none
-  @world.hand = :empty
+  @world.set_hand(:empty)
 }
 
 // A key that's let go in another window is never reported.

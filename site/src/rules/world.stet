@@ -1,21 +1,45 @@
 // The game, together with the hand on the board and the board's own motion.
+import ./flight { Flight }
 import ./game { Game }
 import ./hand { Hand }
 import ./spring { Spring, stretch }
 
 pub type Happening = split | landing
 
-pub data World {
-  game: Game,
-  hand: Hand = :empty,
-  bounce: Spring = Spring {},
-  sway: Spring = Spring {},
-  seconds: F64 = 0.0,
-  seconds_since_landing: F64 = 60.0,
+// Other files can't write these fields, so the claims here cover all that can happen to a world.
+pub type World {
+  pub readonly game: Game,
+  pub readonly hand: Hand = :empty,
+  pub readonly bounce: Spring = Spring {},
+  pub readonly sway: Spring = Spring {},
+  pub readonly seconds: F64 = 0.0,
+  pub readonly seconds_since_landing: F64 = 60.0,
+}
+
+pub fn World.new(throws: Size = 0) -> World {
+  claim result.game.throws == throws and result.game.flight is none and result.hand is :empty
+
+  World { game: Game(throws: throws) }
+}
+
+// Takes hold of the board, moves it or drops it. None of those throws anything.
+pub fn World.set_hand(edit self, hand: Hand) {
+  claim identical(self, World { ..old self, hand })
+
+  @hand = hand
 }
 
 // Empties the hand, and returns whether that threw the rice.
 pub fn World.let_go(edit self) -> Bool {
+  spec pull = (old @hand).pull()
+  claim result == (old @game.flight is none and pull >= 5)
+  claim if result { @game.flight == Flight { square: old @game.filled(), pull } }
+  claim if not result { @game == old @game }
+  claim @hand is :empty
+
+  // Letting go never adds a grain or moves a courtier.
+  claim @game.counted() == old @game.counted() and @game.round() == old @game.round()
+
   was_thrown = @game.let_go(@hand.pull())
 
   // A mere poke still shakes the board, to show that it's rubber.
@@ -25,6 +49,31 @@ pub fn World.let_go(edit self) -> Bool {
 }
 
 pub fn World.advance(edit self, milliseconds: u16) -> Happening? {
+  spec before = old @game
+
+  // The count never goes back or skips a square.
+  claim before.counted() <= @game.counted() <= before.counted() + 1
+
+  // The courtiers move only while they're hidden, and they do so after every look.
+  claim if @game.round() != before.round() { @game.is_hidden() }
+  claim if @game.is_hidden() and not before.is_hidden() { @game.round() == before.round() + 1 }
+
+  // Time throws nothing. A flight lasts for exactly its duration, whatever the hand is doing.
+  claim match before.flight {
+    none => @game == before and result is none
+    some(current) if current.elapsed + milliseconds < current.duration() => @game.throws
+        == before.throws
+      and result != :landing
+      and @game.flight == Flight { ..current, elapsed: current.elapsed + milliseconds }
+    some(_) => @game.throws == before.throws + 1 and @game.flight is none and result == :landing
+  }
+
+  // A held key winds up by just the time that has passed, and any other hand stays as it is.
+  claim match old @hand {
+    :pressing(held) => @hand is :pressing(longer) and longer == held + milliseconds
+    else => identical(@hand, old @hand)
+  }
+
   @seconds += F64(milliseconds) / 1000.0
   @seconds_since_landing += F64(milliseconds) / 1000.0
   if @hand is :pressing(held) { @hand = :pressing(held + milliseconds) }
@@ -62,6 +111,8 @@ pub fn World.fullness(self) -> F64 {
 
 // The same world without its hops, its wobble or its drifting sky. The rice still flies.
 pub fn World.calmed(self) -> World {
+  claim result.game == @game
+
   if @hand is :empty { return World { game: @game } }
   World { game: @game, hand: @hand, bounce: @bounce, sway: @sway }
 }

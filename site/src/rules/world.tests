@@ -1,3 +1,7 @@
+pub fn just_landed(throws: Size) -> World {
+  World { game: Game(throws: throws), seconds_since_landing: 0.0 }
+}
+
 test "a throw splits once and then lands once" {
   var world = World { game: Game(), hand: :dragging(50, 0.0) }
   expect world.let_go()

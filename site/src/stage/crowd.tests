@@ -1,7 +1,7 @@
-import ../rules/game { Game }
+import ../rules/world { just_landed }
 
 fn crowd_at(round: Int, reach: F64) -> List<Figure> {
-  figures(World { game: Game(throws: 30 + round) }, reach).sorted_by(it => it.stance.courtier)
+  figures(World(throws: 30 + round), reach).sorted_by(it => it.stance.courtier)
 }
 
 fn middle(figure: Figure) -> Point {
@@ -25,7 +25,8 @@ test "everyone is on the canvas, clear of the others, and plainly somewhere new"
 }
 
 fn hoppers(square: Int) -> Int {
-  world = World { game: Game(throws: square - 1), seconds_since_landing: 0.33 }
+  var world = just_landed(square - 1)
+  _ = world.advance(330)
   figures(world, 800.0).count(it => it.hop > 0.0)
 }
 
@@ -36,8 +37,8 @@ test "everyone hops at first, then only those above the rice, and then nobody" {
 }
 
 test "nobody stirs from the start of a look to its end" {
-  var world = World { game: Game(throws: each(31..=64)), hand: :dragging(100, 0.0) }
-  world.seconds_since_landing = 0.0
+  var world = just_landed(each(31..=64))
+  world.set_hand(:dragging(100, 0.0))
   before = figures(world, 800.0)
   expect world.let_go()
   while world.advance(100) != :landing { expect figures(world, 800.0) == before }

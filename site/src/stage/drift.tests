@@ -1,5 +1,3 @@
-import ../rules/game { Game }
-
 const screens = [
   Camera { width: 1440.0, height: 760.0 },
   Camera { width: 390.0, height: 720.0 },
@@ -14,7 +12,8 @@ test "the drift only ever rises" {
 
 test "no spilled rice shows before the board overflows, even in the air" {
   camera = screens[each(0..3)]
-  var world = World { game: Game(throws: each(0, 11)), hand: :dragging(100, 0.0) }
+  var world = World(throws: each(0, 11))
+  world.set_hand(:dragging(100, 0.0))
   expect world.let_go()
   while world.advance(50) != :landing {
     drift = Drift(world, camera)
