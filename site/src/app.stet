@@ -4,17 +4,42 @@ import ./controls { Controls }
 import ./courtyard { Courtyard }
 import ./plaque { Plaque }
 import ./play
+import ./rules/game { Game }
+import ./rules/world { World }
+import ./session
 import ./speaker { Speaker, WebAudio }
 import ./tally { Tally }
 
 with Speaker = WebAudio {}
+
+// These claims cover every handler and task, including any that's added later.
+
+// A game is thrown away only when the player says yes to that, or takes the grain that's offered.
+claim before session.start_over() {
+  dialog.confirm returned true or Game.is_grain_offered returned true
+}
+
+claim never uses session.start_over except [controls.ask_to_start_over, plaque.Gift]
+claim never uses World.new except [session.start_over, session.saved_world]
+
+// The save changes only then, or at a landing.
+claim before session.save() {
+  World.advance returned some(:landing) or World.new returned _
+}
+
+claim never uses session.save except [session.start_over, session.advance]
+claim never uses Storage.set except [session.save, play.toggle_sound]
+
+// Only lifting a key or a pointer throws the rice, and only the canvas's frames move it.
+claim never uses World.let_go except [play.lift_key, play.lift_pointer]
+claim never uses World.advance except [courtyard.animate]
 
 view Page() {
   <main class="dark" on.keydown={play.press_key(event)} on.keyup={play.lift_key(event)}>
     <Plaque/>
     <Courtyard/>
     <footer>
-      <Tally square={play.square}/>
+      <Tally square={session.square}/>
       <Controls/>
     </footer>
     <dialog.ConfirmDialog/>

@@ -1,6 +1,7 @@
 import icons { Icon }
 import widgets/dialog
 import ./play
+import ./session
 
 pub view Controls() {
   live sound_label = if play.is_muted { "Unmute" } else { "Mute" }
@@ -19,7 +20,7 @@ pub view Controls() {
       class="ghost icon"
       aria-label="Start over"
       data-tip="Start over"
-      disabled={play.square == 1}
+      disabled={session.square == 1}
       on.keydown={play.keep_space_for_button(event)}
       on.click={ask_to_start_over()}
     >

@@ -2,6 +2,7 @@
 import browser
 import ./drawing/scene
 import ./play
+import ./session
 import ./stage/camera { Camera }
 
 // A hidden tab gets no frames. Limiting the gap keeps a look from running out while nobody's there.
@@ -11,7 +12,7 @@ pub view Courtyard() {
   <canvas
     role="img"
     aria-label="An elastic chessboard hangs across a palace courtyard."
-    class.held={play.world.hand is not :empty}
+    class.held={session.world.hand is not :empty}
     on.pointerdown={play.grab(event)}
     on.pointermove={play.drag(event)}
     on.pointerup={play.lift_pointer(event)}
@@ -25,7 +26,8 @@ fn animate(canvas: HTMLCanvasElement) {
   var last_frame = (await Window.next_frame()).round()
   loop {
     wants_calm = Window.matches_media("(prefers-reduced-motion: reduce)")
-    scene.draw(context, fit(canvas), if wants_calm { play.world.calmed() } else { play.world })
+    world = if wants_calm { session.world.calmed() } else { session.world }
+    scene.draw(context, fit(canvas), world)
     now = (await Window.next_frame()).round()
     play.advance(u16((now - last_frame).to_int_clamped(0, longest_frame)))
     last_frame = now

@@ -1,20 +1,19 @@
 import ./play
 import ./rules/story
+import ./session
 
 pub view Plaque() {
-  live caption = story.caption(play.world.game)
+  live caption = story.caption(session.world.game)
 
   <header>
     <h1>"Under the Rice"</h1>
     <p role="status">{@caption}</p>
-    if play.world.game.is_grain_offered() {
-      <button
-        class="gift"
-        on.keydown={play.keep_space_for_button(event)}
-        on.click={play.start_over()}
-      >
-        "Take the grain"
-      </button>
-    }
+    if session.world.game.is_grain_offered() { <Gift/> }
   </header>
+}
+
+view Gift() {
+  <button class="gift" on.keydown={play.keep_space_for_button(event)} on.click={play.take_grain()}>
+    "Take the grain"
+  </button>
 }

@@ -1,37 +1,23 @@
-// The page's state, and what the pointer, the keys and the clock do to it.
-import json { Json }
+// What the pointer, the keys and the clock do to the game, and how that sounds.
 import storage
-import ./rules/game { Game }
-import ./rules/grains { last_square }
 import ./rules/hand { Hand }
 import ./rules/music { Note }
-import ./rules/world { World }
+import ./session
 import ./speaker { Speaker }
 
 // Only the pointer or the key that took hold of the board can move it or let it go.
 type Grip = pointer(id: Int, x: F64, y: F64) | key(name: Text)
 
-// Throws after the ending aren't worth keeping.
-data Progress { throws: Int = 0 } where 0 <= throws <= last_square
-Progress is Json
-
-live progress = storage.slot("progress", Progress {}, shows_notice: false)
 live muted = storage.slot("muted", false, shows_notice: false)
-
-pub var world = World(throws: @progress.value.throws)
-pub live square = @world.game.counted()
 pub live is_muted = @muted.value
 
 var grip: Grip? = none
 
 pub fn advance(milliseconds: u16) {
-  happening = @world.advance(milliseconds) else return
+  happening = session.advance(milliseconds) else return
   match happening {
-    :split => sound(music.at_the_top(@world.game))
-    :landing => {
-      save()
-      sound(music.patter(@square))
-    }
+    :split => sound(music.at_the_top(session.world.game))
+    :landing => sound(music.patter(session.square))
   }
 }
 
@@ -44,26 +30,26 @@ pub fn toggle_sound() {
   Speaker.hush()
 }
 
-fn save() {
-  @progress.set(Progress { throws: min(@world.game.throws, last_square) })
-}
-
 pub fn start_over() {
   Speaker.hush()
   @grip = none
-  @world = World()
-  save()
+  session.start_over()
+}
+
+pub fn take_grain() {
+  if session.world.game.is_grain_offered() { start_over() }
 }
 
 pub fn grab(event: PointerEvent) {
   if @grip is not none or event.button != 0 { return }
   @grip = :pointer(event.id, event.x, event.y)
-  @world.set_hand(:dragging(0, 0.0))
+  session.set_hand(:dragging(0, 0.0))
 }
 
 pub fn drag(event: PointerEvent) {
   if @grip is some(:pointer(id, x, y)) and id == event.id {
-    @world.set_hand(Hand.dragged(whole_pixels(event.y - y), event.x - x, whole_pixels(event.height)))
+    (down, height) = (whole_pixels(event.y - y), whole_pixels(event.height))
+    session.set_hand(Hand.dragged(down, event.x - x, height))
   }
 }
 
@@ -79,7 +65,7 @@ pub fn press_key(event: KeyEvent) {
   event.prevent_default()
   if @grip is not none or event.repeat { return }
   @grip = :key(event.key)
-  @world.set_hand(:pressing(0))
+  session.set_hand(:pressing(0))
 }
 
 // On a button, the space bar presses that button, and mustn't pull the board as well.
@@ -93,14 +79,14 @@ pub fn lift_key(event: KeyEvent) {
 
 fn let_go() {
   @grip = none
-  sound(music.twang(@world.game.filled(), @world.hand.pull()))
-  _ = @world.let_go()
+  sound(music.twang(session.world.game.filled(), session.world.hand.pull()))
+  session.let_go()
 }
 
 // A pull that's interrupted throws nothing.
 pub fn lose_grip() {
   @grip = none
-  @world.set_hand(:empty)
+  session.set_hand(:empty)
 }
 
 // A key that's let go in another window is never reported.

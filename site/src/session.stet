@@ -1,0 +1,55 @@
+// The game that's being played, and its save. Only this file can change either. Keep handlers out
+// of it, so that they have to come through these functions, and past the claims in app.stet.
+import json { Json }
+import storage
+import ./rules/grains { last_square }
+import ./rules/hand { Hand }
+import ./rules/world { Happening, World }
+
+// Throws after the ending aren't worth keeping.
+data Progress { throws: Int = 0 } where 0 <= throws <= last_square
+Progress is Json
+
+live progress = storage.slot("progress", Progress {}, shows_notice: false)
+
+pub var world = saved_world()
+pub live square = @world.game.counted()
+
+fn saved_world() -> World { World(throws: @progress.value.throws) }
+
+fn save() {
+  @progress.set(Progress { throws: min(@world.game.throws, last_square) })
+}
+
+pub fn set_hand(hand: Hand) {
+  claim @world.game == old @world.game and identical(@world.hand, hand)
+
+  @world.set_hand(hand)
+}
+
+pub fn let_go() {
+  spec pull = old @world.hand.pull()
+  claim @world.game.throws == old @world.game.throws
+  claim if old @world.game.flight is none and pull >= 5 {
+    @world.game.flight?.pull == pull
+  } else {
+    @world.game == old @world.game
+  }
+
+  _ = @world.let_go()
+}
+
+pub fn advance(milliseconds: u16) -> Happening? {
+  claim World.advance.calls.size == 1
+  claim before World.advance(_, passed) { passed == milliseconds }
+  claim after World.advance returned some(:landing) { save called }
+
+  happening = @world.advance(milliseconds)
+  if happening == :landing { save() }
+  happening
+}
+
+pub fn start_over() {
+  @world = World()
+  save()
+}
