@@ -1,0 +1,89 @@
+import test_tabs { BrowserTab, open_tab, wait }
+import ./player { fling, open_game, total }
+
+with test_tabs
+
+fn saved(tab: BrowserTab) -> Text? { tab.stored(:local, "progress") }
+
+fn open_second_tab() -> BrowserTab {
+  tab = open_tab("/")
+  tab.set_frame_rate(10)
+  wait(200ms)
+  tab
+}
+
+fn tap_and_land(tab: BrowserTab) {
+  tab.press("down")
+  wait(800ms)
+}
+
+test "a reload takes back a throw that's in the air, even once it has split" {
+  set_time_limit(120s)
+  (time, in_the_air) = each((200ms, "7"), (700ms, "15"))
+  tab = open_game(square: 3)
+  fling(tab, 200.0)
+  wait(time)
+  expect total(tab) == in_the_air and saved(tab) == `{"throws":2}`
+  tab.reload()
+  wait(1s)
+  expect total(tab) == "7"
+  tap_and_land(tab)
+  expect total(tab) == "15" and saved(tab) == `{"throws":3}`
+}
+
+test "two tabs play separately, and the last landing is kept even if it's behind" {
+  set_time_limit(120s)
+  first = open_game()
+  second = open_second_tab()
+  tap_and_land(first)
+  tap_and_land(first)
+  expect (total(first), total(second)) == ("7", "1")
+  tap_and_land(second)
+  expect (total(first), total(second)) == ("7", "3")
+  first.reload()
+  expect total(first) == "3"
+}
+
+test "if two tabs have rice in the air at once, the one that lands last is kept" {
+  set_time_limit(120s)
+  slow = open_game(square: 9)
+  quick = open_second_tab()
+  quick.press("down")
+  wait(1s)
+
+  // The flight that begins first takes 1,254 ms, and the other takes 840.
+  fling(slow, 200.0)
+  quick.press("down")
+  wait(1s)
+  expect saved(quick) == `{"throws":10}`
+  wait(500ms)
+  expect saved(quick) == `{"throws":9}`
+  expect (total(slow), total(quick)) == ("1,023", "2,047")
+}
+
+test "starting over in one tab leaves the other's game and its flight alone" {
+  set_time_limit(120s)
+  playing = open_game(square: 3)
+  other = open_second_tab()
+  other.click("Start over")
+  fling(playing, 200.0)
+  other.click("Sweep it away")
+  expect saved(other) == `{"throws":0}`
+  wait(1s)
+  expect (total(playing), total(other)) == ("15", "1") and saved(other) == `{"throws":3}`
+}
+
+test "muting, a poke, a refused sweep and leaving don't touch the save" {
+  tab = open_game(square: 3)
+  tab.store(:local, "progress", `{"throws":20}`)
+  tab.click("Mute")
+  fling(tab, 0.0)
+  tab.click("Start over")
+  tab.press("escape")
+  wait(500ms)
+  expect total(tab) == "7"
+  tab.hide()
+  tab.show()
+  tab.reload()
+  expect saved(tab) == `{"throws":20}`
+}
