@@ -1,15 +1,32 @@
 // The line on the plaque. Its comparisons take a grain to weigh 25 milligrams.
-import ./court { watcher_count }
+import ./court { staring, watcher_count }
 import ./game { Game }
 import ./grains { Square }
 
 pub fn caption(game: Game) -> Text {
+  // In every look until the board is full, it gives the number who are staring.
+  claim if game.flight is not none and 32 <= game.filled() < 64 {
+    if staring(game.round()) == 1 {
+      result == "One of them is looking at you."
+    } else {
+      result == signed_decimal(staring(game.round())) + " of them are looking at you."
+    }
+  }
+
+  proof court.the_count_is_of_those_who_stare(game.round())
   if game.is_buried() and not game.is_hidden() { return what_you_see(game) }
   if game.is_grain_offered() {
     return "They kept one grain back. It's for your first square."
   }
 
   news(game.filled())
+}
+
+pub proof fn the_number_grows_with_each_look(look: Game, next: Game) {
+  require look.filled() >= 32, next.throws == look.throws + 1, next.filled() < 64
+  claim staring(next.round()) > staring(look.round())
+
+  court.more_stare_in_each_round(look.round(), next.round())
 }
 
 fn what_you_see(game: Game) -> Text {

@@ -1,6 +1,6 @@
 // Turns the court's places into points on the stage.
 import math { pi }
-import ../rules/court { Part, Round, Spot, Stance, stances }
+import ../rules/court { Part, Round, Spot, Stance, stances, staring }
 import ../rules/world { World }
 import ./drift
 import ./geometry { Point, mix, ramp, scatter }
@@ -26,6 +26,9 @@ table Ledge    | spots: Int | y: F64 | inner: F64 | outer: F64 {
 
 // Lists the courtiers from the back of the stage to the front.
 pub fn figures(world: World, reach: F64) -> List<Figure> {
+  claim result.size == 64
+  claim result.count(figure => figure.stance.is_watching) == staring(world.game.round())
+
   round = world.game.round()
   placed = stances(round).map(stance => match stance.place {
     :stacked(part) => in_giant(stance, part)
