@@ -25,9 +25,11 @@ fn animate(canvas: HTMLCanvasElement) {
   context = canvas.get_context("2d") else return
   var last_frame = (await Window.next_frame()).round()
   loop {
+    camera = fit(canvas)
+    session.fit_crowd(camera.reach())
     wants_calm = Window.matches_media("(prefers-reduced-motion: reduce)")
     world = if wants_calm { session.world.calmed() } else { session.world }
-    scene.draw(context, fit(canvas), world)
+    scene.draw(context, camera, world)
     now = (await Window.next_frame()).round()
     play.advance(u16((now - last_frame).to_int_clamped(0, longest_frame)))
     last_frame = now

@@ -14,7 +14,7 @@ fn shows_lit_palace(tab: BrowserTab) -> Bool { color(tab, -316.0, 395.0) == lamp
 // Looks for the white of an eye on each courtier's face.
 fn staring_faces(tab: BrowserTab, square: Int) -> Int {
   var found = 0
-  for figure in crowd.figures(World(throws: square - 1), 480.0) {
+  for figure in crowd.figures(World(throws: square - 1)) {
     is_standing = figure.stance.place is :standing(_)
     down = if is_standing { -36.0 } else if figure.is_upside_down { 15.0 } else { -15.0 }
     if is_rice(tab, figure.foot.x + 12.3, figure.foot.y + down) { found += 1 }

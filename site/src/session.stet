@@ -27,6 +27,12 @@ pub fn set_hand(hand: Hand) {
   @world.set_hand(hand)
 }
 
+pub fn fit_crowd(reach: F64) {
+  claim @world.game == old @world.game
+
+  @world.fit_crowd(reach)
+}
+
 pub fn let_go() {
   spec pull = old @world.hand.pull()
   claim @world.game.throws == old @world.game.throws

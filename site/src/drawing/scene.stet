@@ -18,6 +18,9 @@ import ./props
 import ./rice
 
 pub fn draw(context: CanvasRenderingContext2D, level_camera: Camera, world: World) {
+  // However loosely the resting rice is drawn, nobody can be seen through it.
+  claim if world.game.is_hidden() { courtiers.draw never called }
+
   camera = level_camera.following(world)
   zoom = camera.scale() * F64(context.canvas.width) / camera.width
   context.set_transform(zoom, 0, 0, zoom, zoom * camera.reach(), -zoom * camera.top())
@@ -47,7 +50,7 @@ fn draw_court(pen: Pen, camera: Camera, sheet: Sheet, world: World) {
   palace.draw(pen, camera)
   props.draw_carpet(pen, world.game.round())
   for item in borrowed.filter(it => not it.is_in_front()) { props.draw(pen, item, is_awake) }
-  for figure in crowd.figures(world, camera.reach()) { courtiers.draw(pen, figure) }
+  for figure in crowd.figures(world) { courtiers.draw(pen, figure) }
   for item in borrowed.filter(it => it.is_in_front()) { props.draw(pen, item, is_awake) }
   if is_awake { props.draw_gift(pen, world.seconds) }
   board.draw(pen, sheet)

@@ -14,6 +14,9 @@ pub type World {
   pub readonly sway: Spring = Spring {},
   pub readonly seconds: F64 = 0.0,
   pub readonly seconds_since_landing: F64 = 60.0,
+
+  // How far the crowd may spread on each side of the palace, in the stage's units.
+  pub readonly crowd_reach: F64 = 480.0,
 }
 
 pub fn World.new(throws: Size = 0) -> World {
@@ -29,6 +32,17 @@ pub fn World.set_hand(edit self, hand: Hand) {
   @hand = hand
 }
 
+// Spreads the crowd to suit the window. That moves the courtiers, so it has to wait out a look.
+pub fn World.fit_crowd(edit self, reach: F64) {
+  claim if @game.is_buried() and not @game.is_hidden() {
+    identical(self, old self)
+  } else {
+    identical(self, World { ..old self, crowd_reach: reach })
+  }
+
+  if not @game.is_buried() or @game.is_hidden() { @crowd_reach = reach }
+}
+
 // Empties the hand, and returns whether that threw the rice.
 pub fn World.let_go(edit self) -> Bool {
   spec pull = (old @hand).pull()
@@ -39,6 +53,7 @@ pub fn World.let_go(edit self) -> Bool {
 
   // Letting go never adds a grain or moves a courtier.
   claim @game.counted() == old @game.counted() and @game.round() == old @game.round()
+  claim identical(@crowd_reach, old @crowd_reach)
 
   was_thrown = @game.let_go(@hand.pull())
 
@@ -57,6 +72,7 @@ pub fn World.advance(edit self, milliseconds: u16) -> Happening? {
   // The courtiers move only while they're hidden, and they do so after every look.
   claim if @game.round() != before.round() { @game.is_hidden() }
   claim if @game.is_hidden() and not before.is_hidden() { @game.round() == before.round() + 1 }
+  claim identical(@crowd_reach, old @crowd_reach)
 
   // Time throws nothing. A flight lasts for exactly its duration, whatever the hand is doing.
   claim match before.flight {
@@ -111,8 +127,9 @@ pub fn World.fullness(self) -> F64 {
 
 // The same world without its hops, its wobble or its drifting sky. The rice still flies.
 pub fn World.calmed(self) -> World {
-  claim result.game == @game
+  claim result.game == @game and identical(result.crowd_reach, @crowd_reach)
 
-  if @hand is :empty { return World { game: @game } }
-  World { game: @game, hand: @hand, bounce: @bounce, sway: @sway }
+  still = World { game: @game, crowd_reach: @crowd_reach }
+  if @hand is :empty { return still }
+  World { ..still, hand: @hand, bounce: @bounce, sway: @sway }
 }

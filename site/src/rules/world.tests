@@ -1,5 +1,9 @@
+pub fn fitted(throws: Size, reach: F64) -> World {
+  World { game: Game(throws: throws), crowd_reach: reach }
+}
+
 pub fn just_landed(throws: Size) -> World {
-  World { game: Game(throws: throws), seconds_since_landing: 0.0 }
+  World { ..fitted(throws, 800.0), seconds_since_landing: 0.0 }
 }
 
 test "a throw splits once and then lands once" {

@@ -25,7 +25,7 @@ table Ledge    | spots: Int | y: F64 | inner: F64 | outer: F64 {
 }
 
 // Lists the courtiers from the back of the stage to the front.
-pub fn figures(world: World, reach: F64) -> List<Figure> {
+pub fn figures(world: World) -> List<Figure> {
   claim result.size == 64
   claim result.count(figure => figure.stance.is_watching) == staring(world.game.round())
 
@@ -33,12 +33,20 @@ pub fn figures(world: World, reach: F64) -> List<Figure> {
   placed = stances(round).map(stance => match stance.place {
     :stacked(part) => in_giant(stance, part)
     :standing(spot) => {
-      foot = on_ledge(spot, round, reach)
+      foot = on_ledge(spot, round, world.crowd_reach)
       Figure { stance, foot, hop: hop(world, stance, foot) }
     }
   })
 
   placed.sorted_by(figure => figure.foot.y)
+}
+
+// Neither the clock, the hand nor the flight can stir them, and World keeps the rest through a
+// look.
+pub proof fn the_buried_keep_still(earlier: World, later: World) {
+  require earlier.game.is_buried(), later.game.round() == earlier.game.round()
+  require identical(later.crowd_reach, earlier.crowd_reach)
+  claim identical(figures(later), figures(earlier))
 }
 
 fn on_ledge(spot: Spot, round: Round, reach: F64) -> Point {

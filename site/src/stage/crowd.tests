@@ -1,7 +1,7 @@
-import ../rules/world { just_landed }
+import ../rules/world { fitted, just_landed }
 
 fn crowd_at(round: Int, reach: F64) -> List<Figure> {
-  figures(World(throws: 30 + round), reach).sorted_by(it => it.stance.courtier)
+  figures(fitted(30 + round, reach)).sorted_by(it => it.stance.courtier)
 }
 
 fn middle(figure: Figure) -> Point {
@@ -27,7 +27,7 @@ test "everyone is on the canvas, clear of the others, and plainly somewhere new"
 fn hoppers(square: Int) -> Int {
   var world = just_landed(square - 1)
   _ = world.advance(330)
-  figures(world, 800.0).count(it => it.hop > 0.0)
+  figures(world).count(it => it.hop > 0.0)
 }
 
 test "everyone hops at first, then only those above the rice, and then nobody" {
@@ -39,7 +39,7 @@ test "everyone hops at first, then only those above the rice, and then nobody" {
 test "nobody stirs from the start of a look to its end" {
   var world = just_landed(each(31..=64))
   world.set_hand(:dragging(100, 0.0))
-  before = figures(world, 800.0)
+  before = figures(world)
   expect world.let_go()
-  while world.advance(100) != :landing { expect figures(world, 800.0) == before }
+  while world.advance(100) != :landing { expect figures(world) == before }
 }

@@ -1,0 +1,106 @@
+// What can be seen of the court during a look, in windows of many shapes.
+import test_tabs { BrowserTab, TestColor, wait }
+import ./player { canvas, open_game }
+import ./rules/world { fitted }
+import ./stage/crowd { Figure, figures }
+import ./stage/geometry { Point }
+
+with test_tabs
+
+// Where the stage is on the canvas. It's worked out afresh, so as not to share the camera's slips.
+data Frame { scale: F64, origin: Point }
+
+// The stage has to show at least as far as `reach` on each side.
+fn frame_of(tab: BrowserTab, reach: F64 = 480.0) -> Frame {
+  box = tab.bounding_box(canvas())
+  scale = min(box.width / (2.0 * reach), box.height / 860.0)
+  Frame { scale, origin: Point(box.width / 2.0, 0.85 * (box.height - 860.0 * scale)) }
+}
+
+fn Frame.pixel(self, point: Point) -> Point { @origin.moved(@scale * point.x, @scale * point.y) }
+
+fn colors(tab: BrowserTab, frame: Frame, points: [Point]) -> List<TestColor> {
+  var found = List<TestColor>()
+  for point in points {
+    found.push(tab.color_at(canvas(), frame.pixel(point).x, frame.pixel(point).y))
+  }
+
+  found
+}
+
+fn court_at(square: Int, reach: F64) -> List<Figure> { figures(fitted(square - 1, reach)) }
+
+// Throws as hard as possible, and waits for the top of the arc. The look then has four seconds
+// left.
+fn begin_look(tab: BrowserTab) {
+  tab.set_frame_rate(4)
+  tab.key_down("down")
+  wait(1500ms)
+  tab.key_up("down")
+  wait(750ms)
+}
+
+// The middle of a hat or a hood. It's far from any edge, so its color is the same at any scale.
+fn hat(figure: Figure) -> Point {
+  if figure.stance.place is :standing(_) { return figure.foot.moved(0.0, -54.0) }
+  figure.foot.moved(0.0, if figure.is_upside_down { 33.0 } else { -33.0 })
+}
+
+test "the courtiers keep their places, and stay in the picture, if the window changes in a look" {
+  set_time_limit(120s)
+  (before, after) = each((960, 1600), (1600, 960))
+  tab = open_game(square: 38)
+  tab.resize(before, 956)
+  begin_look(tab)
+  reach = F64(before / 2)
+  hats = court_at(38, reach).map(hat)
+  first_sight = colors(tab, frame_of(tab, reach: reach), hats)
+  tab.resize(after, 956)
+  wait(500ms)
+  last_sight = colors(tab, frame_of(tab, reach: reach), hats)
+  for i in 0..64 { expect last_sight[i] == first_sight[i] }
+}
+
+test "the courtiers spread out to suit a new window once they're hidden" {
+  set_time_limit(120s)
+  tab = open_game(square: 38)
+  begin_look(tab)
+  tab.resize(1600, 956)
+  wait(5s)
+  begin_look(tab)
+  hats = court_at(39, 800.0).map(hat)
+  next_sight = colors(tab, frame_of(tab), hats)
+  tab.reload()
+  begin_look(tab)
+  expect colors(tab, frame_of(tab), hats) == next_sight
+}
+
+// Points on a courtier's two slanting sides, where the least movement changes a pixel.
+fn outline(figure: Figure) -> List<Point> {
+  (across, down) = if figure.stance.place is :standing(_) {
+    (20.6, -17.0)
+  } else {
+    (15.0, if figure.is_upside_down { 25.0 } else { -25.0 })
+  }
+
+  [figure.foot.moved(-across, down), figure.foot.moved(across, down)]
+}
+
+test "not one courtier stirs in a look, whatever is done to the board or the settings" {
+  set_time_limit(120s)
+  square = each(32, 43, 54, 64)
+  tab = open_game(square: square)
+  tab.resize(1200, 956)
+  begin_look(tab)
+
+  // The board's cords swing across the far ends of the roofs, so only one side counts there.
+  edges = court_at(square, 600.0).flat_map(outline).filter(it => it.y > 330.0 or it.x.abs() < 385.0)
+  first_sight = colors(tab, frame_of(tab), edges)
+  tab.key_down("down")
+  wait(1500ms)
+  expect colors(tab, frame_of(tab), edges) == first_sight
+  tab.key_up("down")
+  tab.set_reduced_motion(true)
+  wait(2250ms)
+  expect colors(tab, frame_of(tab), edges) == first_sight
+}
