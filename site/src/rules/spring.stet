@@ -4,7 +4,7 @@ import ./flight { Pull, hardest_pull }
 import ./grains { Square }
 
 // How far the hardest pull stretches the board, in the stage's units.
-fn full_stretch(square: Square) -> Int { 100 + 3 * square }
+pub fn full_stretch(square: Square) -> Int { 100 + 3 * square }
 
 // How many milliseconds one wobble takes.
 pub fn wobble_time(square: Square) -> Int { 170 + 22 * square }
@@ -32,6 +32,13 @@ pub fn Spring.wobble(edit self, square: Square, milliseconds: Int) {
 // Sets it moving fast enough to dip by about `depth`.
 pub fn Spring.knock(edit self, square: Square, depth: F64) {
   @speed += depth * tau / F64(wobble_time(square))
+}
+
+// The rubber has no give past `depth`, however fast it gets there.
+pub fn Spring.stop_at(edit self, depth: F64) {
+  if @offset <= depth { return }
+  @offset = depth
+  @speed = min(@speed, 0.0)
 }
 
 // Steps of one millisecond make the motion the same at every frame rate.

@@ -2,7 +2,7 @@
 import ./flight { Flight }
 import ./game { Game }
 import ./hand { Hand }
-import ./spring { Spring, stretch }
+import ./spring { Spring, full_stretch, stretch }
 
 pub type Happening = split | landing
 
@@ -18,6 +18,8 @@ pub type World {
   // How far the crowd may spread on each side of the palace, in the stage's units.
   pub readonly crowd_reach: F64 = 480.0,
 }
+  // The board never sinks past its full stretch. Any lower, it would hang over those on the roofs.
+  claim @bounce.offset <= F64(full_stretch(@game.filled()))
 
 pub fn World.new(throws: Size = 0) -> World {
   claim result.game.throws == throws and result.game.flight is none and result.hand is :empty
@@ -115,6 +117,8 @@ fn World.move_board(edit self, milliseconds: Int) {
     @bounce.follow(stretch(square, @hand.pull()), milliseconds)
     @sway.follow(110.0 * @hand.lean(), milliseconds)
   }
+
+  @bounce.stop_at(F64(full_stretch(square)))
 }
 
 // How far along its arc the rice is, from 0 on the board to 1 at the top.
