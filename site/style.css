@@ -126,6 +126,30 @@ main > footer {
   #square { font-size: 0.8rem }
 }
 
+/* During a look the plaque spreads sideways, to keep clear of the courtiers on the roofs. */
+@media (aspect-ratio > 4 / 5) {
+  main > header.looking {
+    width: max-content;
+    min-width: min(19rem, 30vw);
+    max-width: calc(100% - 48px);
+  }
+}
+
+/* A short window has room for only one line above them, so the title is left to screen readers. */
+@media (max-height: 500px) {
+  main > header.looking {
+    left: 0;
+    display: flex;
+    align-items: center;
+    gap: 12px;
+    max-width: 100%;
+    padding: 6px 10px;
+  }
+
+  .looking h1 { position: absolute; opacity: 0 }
+  .looking .gift { flex: none; margin-top: 0 }
+}
+
 /* On a phone the count has a line to itself, since it grows to twenty digits. */
 @media (max-width: 560px) {
   main > footer {

@@ -1,5 +1,5 @@
 // What can be seen of the court during a look, in windows of many shapes.
-import test_tabs { BrowserTab, TestColor, wait }
+import test_tabs { BoundingBox, BrowserTab, TestColor, css, wait }
 import ./player { canvas, open_game }
 import ./rules/world { fitted }
 import ./stage/crowd { Figure, figures }
@@ -103,4 +103,46 @@ test "not one courtier stirs in a look, whatever is done to the board or the set
   tab.set_reduced_motion(true)
   wait(2250ms)
   expect colors(tab, frame_of(tab), edges) == first_sight
+}
+
+// The point between a courtier's eyes.
+fn bridge(figure: Figure) -> Point {
+  if figure.stance.place is :standing(_) { return figure.foot.moved(0.0, -36.0) }
+  figure.foot.moved(0.0, if figure.is_upside_down { 15.0 } else { -15.0 })
+}
+
+fn Frame.reach(self) -> F64 { @origin.x / @scale }
+
+fn Frame.box(self, middle: Point, width: F64, height: F64) -> BoundingBox {
+  Point { x, y } = @pixel(middle.moved(-width / 2.0, -height / 2.0))
+  BoundingBox { x, y, width: @scale * width, height: @scale * height }
+}
+
+// These include both sides of each size at which the style sheet changes the layout.
+const widths = [320, 390, 450, 560, 561, 700, 701, 844, 1000, 1001, 1366]
+const heights = [280, 320, 400, 500, 501, 560, 561, 768, 1024]
+
+test "the plaque covers nobody's eyes, nor the giant's grain, in a window of any shape" {
+  set_time_limit(240s)
+  square = each(32, 38, 43, 64)
+  tab = open_game(square: square)
+  begin_look(tab)
+  expect tab.has_text(css("header"), "looking at you")
+  var blocked = List<(Int, Int)>()
+  for width in widths {
+    for height in heights {
+      tab.resize(width, height)
+      (frame, plaque) = (frame_of(tab), tab.bounding_box(css("header")))
+      var sights = court_at(square, frame.reach()).map(it => frame.box(bridge(it), 33.0, 18.0))
+      if square == 64 {
+        sights.push(frame.box(Point(0.0, 418.0), 192.0, 98.0))
+        sights.push(frame.box(Point(341.0, 346.0), 20.0, 40.0))
+      }
+
+      expect plaque.x + plaque.width <= F64(width)
+      if sights.any(it => it.overlaps(plaque)) { blocked.push((width, height)) }
+    }
+  }
+
+  expect blocked == [] and tab.has_text(css("header"), "looking at you")
 }

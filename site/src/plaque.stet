@@ -5,7 +5,7 @@ import ./session
 pub view Plaque() {
   live caption = story.caption(session.world.game)
 
-  <header>
+  <header class.looking={session.world.game.is_look()}>
     <h1>"Under the Rice"</h1>
     <p role="status">{@caption}</p>
     if session.world.game.is_grain_offered() { <Gift/> }

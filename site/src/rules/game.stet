@@ -28,6 +28,8 @@ pub fn Game.is_buried(self) -> Bool { @filled() >= burial_square }
 
 pub fn Game.is_hidden(self) -> Bool { @is_buried() and @flight is none }
 
+pub fn Game.is_look(self) -> Bool { @is_buried() and @flight is not none }
+
 // The courtiers' places depend on this alone. Their first move follows the throw that buries them.
 pub fn Game.round(self) -> Round {
   claim (result > 0) == @is_buried()
@@ -46,6 +48,7 @@ pub proof fn the_game_is_its_throws(game: Game) {
 
   claim game.is_buried() == (game.throws >= 31)
   claim game.is_hidden() == (game.throws >= 31 and game.flight is none)
+  claim game.is_look() == (game.throws >= 31 and game.flight is not none)
   claim game.round() == max(game.throws - 30, 0)
 }
 

@@ -14,7 +14,7 @@ pub fn caption(game: Game) -> Text {
   }
 
   proof court.the_count_is_of_those_who_stare(game.round())
-  if game.is_buried() and not game.is_hidden() { return what_you_see(game) }
+  if game.is_look() { return what_you_see(game) }
   if game.is_grain_offered() {
     return "They kept one grain back. It's for your first square."
   }

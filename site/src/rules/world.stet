@@ -42,7 +42,7 @@ pub fn World.fit_crowd(edit self, reach: F64) {
     identical(self, World { ..old self, crowd_reach: reach })
   }
 
-  if not @game.is_buried() or @game.is_hidden() { @crowd_reach = reach }
+  if not @game.is_look() { @crowd_reach = reach }
 }
 
 // Empties the hand, and returns whether that threw the rice.
