@@ -118,6 +118,38 @@ fn Frame.box(self, middle: Point, width: F64, height: F64) -> BoundingBox {
   BoundingBox { x, y, width: @scale * width, height: @scale * height }
 }
 
+// Counts the faces that show the whites of both eyes.
+fn staring_faces(tab: BrowserTab, frame: Frame, square: Int) -> Int {
+  var found = 0
+  for figure in court_at(square, frame.reach()).filter(it => it.stance.is_watching) {
+    whites = [-7.5, 7.5].map(side => bridge(figure).moved(side, -5.0))
+    if colors(tab, frame, whites).all(it => min(it.r, min(it.g, it.b)) > 200) { found += 1 }
+  }
+
+  found
+}
+
+test "every watcher shows in every look, on other screens and with the board pulled right down" {
+  set_time_limit(400s)
+  (width, height) = each((390, 760), (844, 390))
+  tab = open_game(square: 32)
+  tab.resize(width, height, pixel_ratio: 2.0)
+  tab.set_frame_rate(4)
+  frame = frame_of(tab)
+  for square in 32..=63 {
+    wait(250ms)
+    tab.press("down")
+    tab.point_at(canvas(), 300.0, 100.0)
+    tab.pointer_down()
+    tab.point_at(canvas(), 300.0, 300.0)
+    wait(750ms)
+    watchers = if square <= 47 { square - 31 } else { 2 * square - 78 }
+    expect (square, staring_faces(tab, frame, square)) == (square, watchers)
+    tab.pointer_up()
+    wait(1250ms)
+  }
+}
+
 // These include both sides of each size at which the style sheet changes the layout.
 const widths = [320, 390, 450, 560, 561, 700, 701, 844, 1000, 1001, 1366]
 const heights = [280, 320, 400, 500, 501, 560, 561, 768, 1024]
