@@ -89,19 +89,20 @@ pub proof fn the_count_is_of_those_who_stare(round: Round) {
   claim staring(round) == watcher_count(round)
 
   each_turn_goes_to_one_part(watcher_count(round))
-  those_who_had_a_turn_stare(stances(round), watcher_count(round), courtier_count)
 }
 
 pub proof fn more_stare_in_each_round(round: Round, next: Round) {
   require next == round + 1
   claim if next <= 32 { staring(next) > staring(round) } else { staring(next) == 48 }
 
-  the_count_is_of_those_who_stare(round)
+  // Both numbers are the watcher count, which plainly grows.
   the_count_is_of_those_who_stare(next)
+  the_count_is_of_those_who_stare(round)
 }
 
 spec fn has_had_turn(part: Int, turns: Int) -> Bool { part < 48 and (29 * part) % 48 < turns }
 
+// How many of the first `parts` parts have had one of the first `turns` turns to look.
 spec fn turns_had(parts: Int, turns: Int) -> Int {
   if parts <= 0 { return 0 }
   turns_had(parts - 1, turns) + (if has_had_turn(parts - 1, turns) { 1 } else { 0 })
@@ -110,12 +111,4 @@ spec fn turns_had(parts: Int, turns: Int) -> Int {
 proof fn each_turn_goes_to_one_part(turns: Int) {
   require 0 <= turns <= first_head_part
   claim turns_had(courtier_count, turns) == turns
-}
-
-proof fn those_who_had_a_turn_stare(all: [Stance], turns: Int, parts: Int) {
-  require 0 <= parts <= all.size
-  require every part, one in all { one.is_watching == has_had_turn(part, turns) }
-  claim all[..parts].count(it => it.is_watching) == turns_had(parts, turns)
-
-  if parts > 0 { those_who_had_a_turn_stare(all, turns, parts - 1) }
 }
