@@ -2,7 +2,7 @@
 
 An elastic chessboard hangs across a palace courtyard, with one grain of rice on it. Each twang fills the next square with twice as much as the last. Halfway along the board the palace is buried, and the only way to see it is to throw everything into the air. The courtiers are arranging something down there.
 
-Drag down anywhere on the picture and let go. Or hold the space bar or the down arrow, and release it. Escape drops a pull. When the board is full, throw once more.
+Drag down anywhere on the picture and let go. Or hold the space bar or the down arrow, and release it. Escape drops a pull, and so does leaving the window. When the board is full, throw once more.
 
     stet run --watch    # serves the page
     stet prove          # proves its claims
@@ -14,33 +14,44 @@ It's written in Stet, whose pages are experimental. It needs Node 22.15 or later
 ## Its rules, and what's proved
 
 **The count is exact through all sixty-four squares.**
-It's proved that each square holds twice the last, that the total is their sum, and that time passing never takes the count back or skips a square. Writing out the digits and showing them are only tested, by playing a whole game against doubling done digit by digit.
+It's proved that each square holds twice the last, that the total is their sum, and that both are written with every digit right. It's proved that letting go leaves the count alone, that time never takes it back or skips a square, and that a flight is of the last filled square for as long as it's in the air. Putting that text on the page is only tested, by playing a whole game against doubling done digit by digit.
 
 **A harder pull always buys a longer look.**
-A pull is a whole percentage of the full stretch. It's proved that a harder one keeps the rice overhead for strictly longer, even between different squares once the palace is buried, and that twanging again can't change a flight. Turning a drag or a held key into a pull is only tested, as is how long the palace shows on the canvas.
+A pull is a whole percentage of the full stretch. It's proved that a longer hold, or a longer drag in the same window, never pulls less, and that 13 ms or 2 pixels more pulls harder, up to the full stretch. It's proved that letting go throws with just that pull, and that nothing done to the board can change a flight. It's proved that a harder pull keeps the rice overhead for strictly longer, even between different squares once the palace is buried. The proofs start from whole pixels and milliseconds. Getting those from the browser's events and frames is only tested, as is how long the palace shows on the canvas.
 
 **Once buried, the courtiers move only while hidden.**
-Their places are set by a numbered round. It's proved that time changes the round only when the rice is down over the palace, that it does so after every look, and that nobody hops once buried. That the drawing keeps still during a look, and that the resting rice covers it, are only tested.
+It's proved that their points on the stage then depend only on a numbered round and on how widely the crowd is spread. It's proved that neither time, the hand nor a new window size changes either of those during a look, that the round moves on after every look, and that no courtier is drawn while the rice is down. Painting them is only tested: each courtier's outline is compared through four looks, and each is found again after the window is widened or narrowed. That the resting rice covers the palace is only tested too.
 
 **Each time, everyone is somewhere new, and more of them are looking at you.**
-It's proved that no courtier keeps a place from one round to the next, and that no two share one. It's proved that each part in their arrangement that's watching goes on watching, and that another joins in for every look until the board is full. Turning places into pixels, the faces that are drawn and the number on the plaque are only tested.
+It's proved that no courtier keeps a place from one round to the next, and that no two share one. It's proved that each part in their arrangement that's watching goes on watching. For every look until the board is full, it's proved that more are watching than in the last, and that the plaque's words give the number of watchers who are placed on the stage. That different places are far apart is only tested, and so is that each watcher can be seen:
+
+- Staring faces are counted from pixels in all 32 looks, in three windows. In two of those the board is pulled right down.
+- It's proved that the board never sinks past its full stretch. That this keeps it and the hanging rice above every watcher's eyes is tested with generated pulls, flicks and pokes. Its thin cords can still cross a face.
+- The plaque is measured against everyone's eyes in four looks, at 99 window sizes from 320 by 280 up, with the browser's usual text size.
+
+**The game and its save are replaced only on your say-so.**
+It's proved, for every handler and task, that the page starts over only after a yes to its question, or from the "Take the grain" button once that's offered. It's proved that it saves the game at every landing, and otherwise only on starting over, and that only the code for lifting a key or a pointer throws the rice. These proofs rest on Stet's experimental model of a page. They wouldn't catch new code in session.stet that assigns to its own var, or the mute button's code writing to the wrong key. Which events call that code, what's saved, reloading and two tabs are only tested. A save's range is checked when it's read, and a bad one gives a new game.
 
 **Weight deepens the stretch and slows the wobble.**
 This is proved of the spring's two settings. Its motion is only tested.
 
-The pointer and the keys, saving, muting, the choice of notes, the fit on small screens and the plaque's comparisons of weight are only tested. No test hears the sound itself.
+Dropping a pull, muting, the choice of notes, the count's fit on small screens and the plaque's comparisons of weight are only tested. No test hears the sound itself. It isn't proved that the page never panics, so a sum or an index that the compiler can't prove safe is checked at run time.
 
 ## Where the brief was silent
 
 - The large number is all the rice on the board. It changes when the grains split.
-- The board has a full stretch, and dragging past it pulls no harder. A pull under 5% only shakes it, and so does letting go while the rice is in the air.
+- The board has a full stretch. Dragging past it pulls no harder, and no flick swings it lower. A pull under 5% only shakes it, and so does letting go while the rice is in the air.
 - The palace is buried at square 32. A look then lasts from about 0.7 to 4.1 seconds, and waits while the tab is hidden.
+- A held key is timed in whole frames.
+- If the window changes during a look, the crowd waits until it's hidden to spread out or close up. Meanwhile the view backs away if it has to, to keep everyone in the picture.
+- During a look the plaque spreads sideways, and in a short window it drops its title, to keep clear of the roofs.
 - A court can't supply new watchers for ever. They grow from 1 to 48 over the board's second half, and one last pair of eyes opens when it's full. Later throws add no rice and no watchers.
-- The game is saved at each landing, so a reload takes back a throw that's still in the air. Two tabs play separately, and the last landing is the one that's kept.
+- The game is saved at each landing, so a reload takes back a throw that's still in the air, and you get that look again. The save stops counting at the ending, so a reload after that repeats a look too.
+- Two tabs play separately, and the last landing or fresh start is the one that's kept.
 - If your system asks for less motion, the rice still flies, but nothing hops, wobbles or drifts.
 
 ## The code
 
-In site/src, rules/ is the game, stage/ works out where everything is, and drawing/ paints it. None of them has any vars or views. play.stet holds the state, and the files beside it are the views and the speaker.
+In site/src, rules/ is the game, stage/ works out where everything is, and drawing/ paints it. None of them has any vars or views. session.stet holds the game and its save, play.stet has the handlers, and app.stet has the claims about what any handler may do. The files beside them are the views and the speaker.
 
 The page uses Stet's look, dialog, tooltips and icons. It leaves out the shortcuts widget, because a pull needs to know how long a key is held and when it's released.
