@@ -44,6 +44,14 @@ test "two tabs play separately, and the last landing is kept even if it's behind
   expect total(first) == "3"
 }
 
+test "one twang in a forgotten tab doesn't erase a long game" {
+  forgotten = open_game()
+  forgotten.store(:local, "progress", `{"throws":60}`)
+  tap_and_land(forgotten)
+  expect total(forgotten) == "3"
+  expect saved(forgotten) == `{"throws":60}`
+}
+
 test "if two tabs have rice in the air at once, the one that lands last is kept" {
   set_time_limit(120s)
   slow = open_game(square: 9)
