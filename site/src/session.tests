@@ -1,4 +1,5 @@
-import test_tabs { BrowserTab, open_tab, wait }
+import random
+import test_tabs { BrowserTab, css, open_tab, wait }
 import ./player { fling, open_game, total }
 
 with test_tabs
@@ -50,6 +51,40 @@ test "one twang in a forgotten tab doesn't erase a long game" {
   tap_and_land(forgotten)
   expect total(forgotten) == "3"
   expect saved(forgotten) == `{"throws":60}`
+}
+
+test "whatever two tabs do, the save is the farthest that either has got since a sweep" {
+  set_time_limit(180s)
+  var rng = random.new(each(1, 2))
+  tabs = [open_game(), open_second_tab()]
+  for tab in tabs {
+    tab.resize(400, 400)
+    tab.set_frame_rate(4)
+  }
+
+  var farthest = 0
+  for _ in 0..20 {
+    tab = tabs[rng.below(2)]
+    match rng.below(8) {
+      0 => tab.reload()
+      1 if total(tab) != "1" => {
+        tab.click("Start over")
+        tab.click("Sweep it away")
+        farthest = 0
+      }
+      else => {
+        throwers = tabs.filter(it => it == tab or rng.chance(0.3))
+        for thrower in throwers {
+          farthest = max(farthest, thrower.count(css(".filled")))
+          thrower.press("down")
+        }
+
+        wait(1500ms)
+      }
+    }
+
+    expect saved(tab) == "\{\"throws\":{farthest}}"
+  }
 }
 
 test "if two tabs have rice in the air at once, the one that lands last is kept" {
