@@ -23,12 +23,13 @@ claim never uses session.start_over except [controls.ask_to_start_over, plaque.G
 claim never uses World.new except [session.start_over, session.saved_world]
 
 // The save changes only then, or at a landing.
-claim before session.save() {
+claim before session.write_save(_) {
   World.advance returned some(:landing) or World.new returned _
 }
 
-claim never uses session.save except [session.start_over, session.advance]
-claim never uses Storage.set except [session.save, play.toggle_sound]
+claim never uses session.write_save except [session.start_over, session.save]
+claim never uses session.save except [session.advance]
+claim never uses Storage.set except [session.write_save, play.toggle_sound]
 
 // Only lifting a key or a pointer throws the rice, and only the canvas's frames move it.
 claim never uses World.let_go except [play.lift_key, play.lift_pointer]

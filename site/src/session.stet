@@ -10,15 +10,31 @@ import ./rules/world { Happening, World }
 data Progress { throws: Int = 0 } where 0 <= throws <= last_square
 Progress is Json
 
-live progress = storage.slot("progress", Progress {}, shows_notice: false)
+const progress_key = "progress"
+
+live progress = storage.slot(progress_key, Progress {}, shows_notice: false)
 
 pub var world = saved_world()
 pub live square = @world.game.counted()
 
-fn saved_world() -> World { World(throws: @progress.value.throws) }
+fn saved_world() -> World { World(throws: read_save().throws) }
 
+// This asks the storage itself, since a tab that was frozen hasn't heard of the others' saves.
+fn read_save() -> Progress {
+  text = Storage.get(:local, progress_key) else return Progress {}
+  json.try_decode<Progress>(text) else Progress {}
+}
+
+fn write_save(saved: Progress) { @progress.set(saved) }
+
+// Another tab may have got farther, and then it's that game that's kept.
 fn save() {
-  @progress.set(Progress { throws: min(@world.game.throws, last_square) })
+  claim write_save called
+  claim before write_save(now) { last read_save returned was and now.throws >= was.throws }
+  claim before write_save(now) { now.throws >= min(@world.game.throws, 64) }
+
+  throws = max(read_save().throws, @world.game.throws)
+  write_save(Progress { throws: min(throws, last_square) })
 }
 
 pub fn set_hand(hand: Hand) {
@@ -57,5 +73,5 @@ pub fn advance(milliseconds: u16) -> Happening? {
 
 pub fn start_over() {
   @world = World()
-  save()
+  write_save(Progress {})
 }

@@ -32,7 +32,7 @@ test "a reload takes back a throw that's in the air, even once it has split" {
   expect total(tab) == "15" and saved(tab) == `{"throws":3}`
 }
 
-test "two tabs play separately, and the last landing is kept even if it's behind" {
+test "two tabs play separately, and the farther game is kept" {
   set_time_limit(120s)
   first = open_game()
   second = open_second_tab()
@@ -41,13 +41,14 @@ test "two tabs play separately, and the last landing is kept even if it's behind
   expect (total(first), total(second)) == ("7", "1")
   tap_and_land(second)
   expect (total(first), total(second)) == ("7", "3")
-  first.reload()
-  expect total(first) == "3"
+  second.reload()
+  expect total(second) == "7"
 }
 
 test "one twang in a forgotten tab doesn't erase a long game" {
+  set_time_limit(120s)
   forgotten = open_game()
-  forgotten.store(:local, "progress", `{"throws":60}`)
+  forgotten.store(:local, "progress", `{"throws":60}`, is_heard: each(true, false))
   tap_and_land(forgotten)
   expect total(forgotten) == "3"
   expect saved(forgotten) == `{"throws":60}`
@@ -87,7 +88,7 @@ test "whatever two tabs do, the save is the farthest that either has got since a
   }
 }
 
-test "if two tabs have rice in the air at once, the one that lands last is kept" {
+test "if two tabs have rice in the air at once, the farther is kept though it lands first" {
   set_time_limit(120s)
   slow = open_game(square: 9)
   quick = open_second_tab()
@@ -100,7 +101,7 @@ test "if two tabs have rice in the air at once, the one that lands last is kept"
   wait(1s)
   expect saved(quick) == `{"throws":10}`
   wait(500ms)
-  expect saved(quick) == `{"throws":9}`
+  expect saved(quick) == `{"throws":10}`
   expect (total(slow), total(quick)) == ("1,023", "2,047")
 }
 
