@@ -32,6 +32,26 @@ test "a reload takes back a throw that's in the air, even once it has split" {
   expect total(tab) == "15" and saved(tab) == `{"throws":3}`
 }
 
+test "a reload during a look keeps the count, and the next look has more watchers" {
+  tab = open_game(square: 40)
+  fling(tab, 100.0)
+  wait(1s)
+  expect total(tab) == "2,199,023,255,551" and tab.is_visible("9 of them are looking at you.")
+  tab.reload()
+  expect total(tab) == "2,199,023,255,551"
+  fling(tab, 100.0)
+  expect tab.is_visible("10 of them are looking at you.")
+}
+
+test "looks after the ending are saved too, so that a reload doesn't repeat one" {
+  tab = open_game(square: 65)
+  fling(tab, 10.0)
+  wait(2500ms)
+  expect saved(tab) == `{"throws":65}`
+  tab.reload()
+  expect tab.is_visible("Take the grain")
+}
+
 test "two tabs play separately, and the farther game is kept" {
   set_time_limit(120s)
   first = open_game()
