@@ -2,6 +2,7 @@
 // of it, so that they have to come through these functions, and past the claims in app.stet.
 import json { Json }
 import storage
+import ./rules/game { Game }
 import ./rules/grains { last_square }
 import ./rules/hand { Hand }
 import ./rules/world { Happening, World }
@@ -31,7 +32,10 @@ fn write_save(saved: Progress) { @progress.set(saved) }
 fn save() {
   claim write_save called
   claim before write_save(now) { last read_save returned was and now.throws >= was.throws }
-  claim before write_save(now) { now.throws >= min(@world.game.throws, 64) }
+
+  // A reload takes back neither the count nor the courtiers' moves, in any lifetime of play.
+  claim before write_save(now) { Game(throws: now.throws).counted() >= @world.game.counted() }
+  claim before write_save(now) { now.throws >= min(@world.game.throws, 1_000_000_000) }
 
   throws = max(read_save().throws, @world.game.throws)
   write_save(Progress { throws: min(throws, last_square) })
@@ -65,6 +69,7 @@ pub fn advance(milliseconds: u16) -> Happening? {
   claim World.advance.calls.size == 1
   claim before World.advance(_, passed) { passed == milliseconds }
   claim after World.advance returned some(:landing) { save called }
+  claim if @world.game.counted() != old @world.game.counted() { save called }
 
   happening = @world.advance(milliseconds)
   if happening == :landing { save() }
