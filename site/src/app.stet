@@ -22,10 +22,8 @@ claim before session.start_over() {
 claim never uses session.start_over except [controls.ask_to_start_over, plaque.Gift]
 claim never uses World.new except [session.start_over, session.saved_world]
 
-// The save changes only then, or at a landing.
-claim before session.write_save(_) {
-  World.advance returned some(:landing) or World.new returned _
-}
+// The save changes only then, or as the rice splits or lands.
+claim before session.write_save(_) { World.advance returned some(_) or World.new returned _ }
 
 claim never uses session.write_save except [session.start_over, session.save]
 claim never uses session.save except [session.advance]

@@ -105,7 +105,7 @@ test "the rice is still there after a reload" {
 }
 
 test "a save that makes no sense gives a new game" {
-  expect total(open_game(square: each(-4, 900))) == "1"
+  expect total(open_game(square: each(-4, 1_000_000_002))) == "1"
 }
 
 test "starting over asks first, and then ends even a flight" {

@@ -3,12 +3,13 @@
 import json { Json }
 import storage
 import ./rules/game { Game }
-import ./rules/grains { last_square }
 import ./rules/hand { Hand }
 import ./rules/world { Happening, World }
 
-// Throws after the ending aren't worth keeping.
-data Progress { throws: Int = 0 } where 0 <= throws <= last_square
+// Nobody could throw this often in sixty years. It keeps a forged save from overflowing.
+const most_throws = 1_000_000_000
+
+data Progress { throws: Int = 0 } where 0 <= throws <= most_throws
 Progress is Json
 
 const progress_key = "progress"
@@ -37,8 +38,8 @@ fn save() {
   claim before write_save(now) { Game(throws: now.throws).counted() >= @world.game.counted() }
   claim before write_save(now) { now.throws >= min(@world.game.throws, 1_000_000_000) }
 
-  throws = max(read_save().throws, @world.game.throws)
-  write_save(Progress { throws: min(throws, last_square) })
+  throws = max(read_save().throws, @world.game.throws_seen())
+  write_save(Progress { throws: min(throws, most_throws) })
 }
 
 pub fn set_hand(hand: Hand) {
@@ -68,11 +69,11 @@ pub fn let_go() {
 pub fn advance(milliseconds: u16) -> Happening? {
   claim World.advance.calls.size == 1
   claim before World.advance(_, passed) { passed == milliseconds }
-  claim after World.advance returned some(:landing) { save called }
+  claim after World.advance returned some(_) { save called }
   claim if @world.game.counted() != old @world.game.counted() { save called }
 
   happening = @world.advance(milliseconds)
-  if happening == :landing { save() }
+  if happening is not none { save() }
   happening
 }
 

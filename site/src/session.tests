@@ -6,6 +6,8 @@ with test_tabs
 
 fn saved(tab: BrowserTab) -> Text? { tab.stored(:local, "progress") }
 
+fn save_of(throws: Int) -> Text { "\{\"throws\":{throws}}" }
+
 fn open_second_tab() -> BrowserTab {
   tab = open_tab("/")
   tab.set_frame_rate(10)
@@ -18,18 +20,18 @@ fn tap_and_land(tab: BrowserTab) {
   wait(800ms)
 }
 
-test "a reload takes back a throw that's in the air, even once it has split" {
+test "a reload takes back a throw that's still rising, and keeps one that has split" {
   set_time_limit(120s)
-  (time, in_the_air) = each((200ms, "7"), (700ms, "15"))
+  (time, throws, in_the_air, next) = each((200ms, 2, "7", "15"), (700ms, 3, "15", "31"))
   tab = open_game(square: 3)
   fling(tab, 200.0)
   wait(time)
-  expect total(tab) == in_the_air and saved(tab) == `{"throws":2}`
+  expect total(tab) == in_the_air and saved(tab) == save_of(throws)
   tab.reload()
   wait(1s)
-  expect total(tab) == "7"
+  expect total(tab) == in_the_air
   tap_and_land(tab)
-  expect total(tab) == "15" and saved(tab) == `{"throws":3}`
+  expect total(tab) == next and saved(tab) == save_of(throws + 1)
 }
 
 test "a reload during a look keeps the count, and the next look has more watchers" {
@@ -104,7 +106,7 @@ test "whatever two tabs do, the save is the farthest that either has got since a
       }
     }
 
-    expect saved(tab) == "\{\"throws\":{farthest}}"
+    expect saved(tab) == save_of(farthest)
   }
 }
 

@@ -24,6 +24,11 @@ pub fn Game.counted(self) -> Square {
   if @has_split() { min(@filled() + 1, last_square) } else { @filled() }
 }
 
+// A throw has been seen once it splits, since that's when the count jumps and the look begins.
+pub fn Game.throws_seen(self) -> Int {
+  if @has_split() { @throws + 1 } else { @throws }
+}
+
 pub fn Game.is_buried(self) -> Bool { @filled() >= burial_square }
 
 pub fn Game.is_hidden(self) -> Bool { @is_buried() and @flight is none }

@@ -68,8 +68,9 @@ pub fn World.let_go(edit self) -> Bool {
 pub fn World.advance(edit self, milliseconds: u16) -> Happening? {
   spec before = old @game
 
-  // The count never goes back or skips a square.
+  // The count never goes back, skips a square or changes unannounced.
   claim before.counted() <= @game.counted() <= before.counted() + 1
+  claim if result is none { @game.counted() == before.counted() }
 
   // The courtiers move only while they're hidden, and they do so after every look.
   claim if @game.round() != before.round() { @game.is_hidden() }
