@@ -153,3 +153,20 @@ test "muting, a poke, a refused sweep and leaving don't touch the save" {
   tab.reload()
   expect saved(tab) == `{"throws":20}`
 }
+
+test "if the game can't be saved, the player is told and can play on" {
+  set_time_limit(120s)
+  notice = "couldn't be saved on this device"
+  tab = open_game(square: 3)
+  tap_and_land(tab)
+  expect not tab.has_text(css("body"), notice)
+  tab.set_storage_full(true)
+  tap_and_land(tab)
+  expect tab.has_text(css("body"), notice)
+  tab.click("Dismiss")
+  tap_and_land(tab)
+  expect total(tab) == "63" and not tab.has_text(css("body"), notice)
+  tab.set_storage_full(false)
+  tap_and_land(tab)
+  expect saved(tab) == save_of(6)
+}
