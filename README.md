@@ -46,7 +46,7 @@ Dropping a pull, muting, the choice of notes, the count's fit on small screens a
 - If the window changes during a look, the crowd waits until it's hidden to spread out or close up. Meanwhile the view backs away if it has to, to keep everyone in the picture.
 - During a look the plaque spreads sideways, and in a short window it drops its title, to keep clear of the roofs.
 - A court can't supply new watchers for ever. They grow from 1 to 48 over the board's second half, and one last pair of eyes opens when it's full. Later throws add no rice and no watchers.
-- A throw is saved as soon as its grains split. A reload before then takes it back, and a reload after that ends its look early.
+- A throw is saved as soon as its grains split. A reload before then takes it back, and a reload after that ends its look early. If the browser won't save, a notice says so, and play goes on.
 - Two tabs play separately, and the game that has got farther is the one that's kept. Starting over erases the save, but a game that's still open in another tab saves itself again at its next throw.
 - If your system asks for less motion, the rice still flies, but nothing hops, wobbles or drifts.
 

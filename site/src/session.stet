@@ -14,7 +14,7 @@ Progress is Json
 
 const progress_key = "progress"
 
-live progress = storage.slot(progress_key, Progress {}, shows_notice: false)
+live progress = storage.slot(progress_key, Progress {})
 
 pub var world = saved_world()
 pub live square = @world.game.counted()
