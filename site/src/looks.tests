@@ -1,9 +1,11 @@
-// What can be seen of the court during a look, in windows of many shapes.
+// What can be seen of the court and the rice during a throw, in windows of many shapes.
 import test_tabs { BoundingBox, BrowserTab, TestColor, css, wait }
 import ./player { canvas, open_game }
-import ./rules/world { fitted }
+import ./rules/world { World, fitted }
 import ./stage/crowd { Figure, figures }
 import ./stage/geometry { Point }
+import ./stage/heaps { helpings }
+import ./stage/sheet { Sheet }
 
 with test_tabs
 
@@ -177,4 +179,33 @@ test "the plaque covers nobody's eyes, nor the giant's grain, in a window of any
   }
 
   expect blocked == [] and tab.has_text(css("header"), "looking at you")
+}
+
+fn thrown(square: Int, pull: Int, milliseconds: u16) -> World {
+  var world = World(throws: square - 1)
+  world.set_hand(:dragging(pull, 0.0))
+  expect world.let_go()
+  _ = world.advance(milliseconds)
+  world
+}
+
+fn plaque_hides_rice(tab: BrowserTab, worlds: [World]) -> Bool {
+  (frame, plaque) = (frame_of(tab), tab.bounding_box(css("header")))
+  rice = worlds.flat_map(it => helpings(Sheet(it), it.game.filled(), it.game.flight))
+  rice.any(it => it.grains.any(grain => frame.box(grain.center, 12.0, 12.0).overlaps(plaque)))
+}
+
+// Throws as hard as possible, and stops half a second into the flight.
+fn begin_twang(tab: BrowserTab) {
+  tab.key_down("down")
+  wait(1200ms)
+  tab.key_up("down")
+  wait(500ms)
+}
+
+test "the first grain splits in plain sight on a tablet" {
+  tab = open_game()
+  tab.resize(1024, 768)
+  begin_twang(tab)
+  expect not plaque_hides_rice(tab, [thrown(1, 100, 500)])
 }
