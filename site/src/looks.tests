@@ -209,3 +209,26 @@ test "the first grain splits in plain sight on a tablet" {
   begin_twang(tab)
   expect not plaque_hides_rice(tab, [thrown(1, 100, 500)])
 }
+
+// The first square has the longest line on the plaque, and the seventeenth a wide cloud of rice.
+test "the plaque hides none of the rice, lying or splitting, in a window of any shape" {
+  set_time_limit(240s)
+  (square, is_thrown) = (each(1, 17), each(false, true))
+  tab = open_game(square: square)
+  if is_thrown { begin_twang(tab) }
+  worlds = if is_thrown {
+    [5, 50, 100].map(pull => thrown(square, pull, u16(240 + 13 * square + 2 * pull)))
+  } else {
+    [World(throws: square - 1)]
+  }
+
+  var blocked = List<Text>()
+  for width in widths {
+    for height in heights {
+      tab.resize(width, height)
+      if plaque_hides_rice(tab, worlds) { blocked.push("{width}x{height}") }
+    }
+  }
+
+  expect blocked.join(" ") == ""
+}
