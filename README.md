@@ -44,6 +44,7 @@ Dropping a pull, muting, the choice of notes, the count's fit on small screens a
 - The palace is buried at square 32. A look then lasts from about 0.7 to 4.1 seconds, and waits while the tab is hidden.
 - A held key is timed in whole frames.
 - If the window changes during a look, the crowd waits until it's hidden to spread out or close up. Meanwhile the view backs away if it has to, to keep everyone in the picture.
+- Before the burial, the plaque slides out of sight for each throw, if the window leaves the rice no room to split beside it or below it.
 - During a look the plaque spreads sideways, and in a short window it drops its title, to keep clear of the roofs.
 - A court can't supply new watchers for ever. They grow from 1 to 48 over the board's second half, and one last pair of eyes opens when it's full. Later throws add no rice and no watchers.
 - A throw is saved as soon as its grains split. A reload before then takes it back, and a reload after that ends its look early. If the browser won't save, a notice says so, and play goes on.

@@ -126,6 +126,22 @@ main > footer {
   #square { font-size: 0.8rem }
 }
 
+/* In a tiny window a narrow plaque would hang down over the board, and a wide one fills the sky. */
+@media (max-width: 560px) and (max-height: 500px) and (aspect-ratio > 4 / 5) {
+  main > header { left: 0; width: 100%; padding: 6px 10px }
+  main > header.twanging { translate: 0 -100% }
+  h1 { position: absolute; opacity: 0 }
+}
+
+/* By day the plaque is hoisted for each throw, unless the rice has room beside it or below it. */
+@media (2 / 3 < aspect-ratio < 3 / 2) or ((2 / 3 < aspect-ratio < 2) and (width < 1200px)) {
+  main > header.twanging { translate: 0 -100% }
+}
+
+@media (prefers-reduced-motion: no-preference) {
+  main > header { transition: translate 150ms }
+}
+
 /* During a look the plaque spreads sideways, to keep clear of the courtiers on the roofs. */
 @media (aspect-ratio > 4 / 5) {
   main > header.looking {

@@ -153,7 +153,7 @@ test "every watcher shows in every look, on other screens and with the board pul
 }
 
 // These include both sides of each size at which the style sheet changes the layout.
-const widths = [320, 390, 450, 560, 561, 700, 701, 844, 1000, 1001, 1366]
+const widths = [320, 390, 450, 560, 561, 700, 701, 844, 1000, 1001, 1199, 1200, 1366]
 const heights = [280, 320, 400, 500, 501, 560, 561, 768, 1024]
 
 test "the plaque covers nobody's eyes, nor the giant's grain, in a window of any shape" {
@@ -191,6 +191,7 @@ fn thrown(square: Int, pull: Int, milliseconds: u16) -> World {
 
 fn plaque_hides_rice(tab: BrowserTab, worlds: [World]) -> Bool {
   (frame, plaque) = (frame_of(tab), tab.bounding_box(css("header")))
+  if plaque.y + plaque.height <= 0.0 { return false }  // It's above the window.
   rice = worlds.flat_map(it => helpings(Sheet(it), it.game.filled(), it.game.flight))
   rice.any(it => it.grains.any(grain => frame.box(grain.center, 12.0, 12.0).overlaps(plaque)))
 }

@@ -4,8 +4,9 @@ import ./session
 
 pub view Plaque() {
   live caption = story.caption(session.world.game)
+  live is_twanging = session.world.game.flight is not none and not session.world.game.is_buried()
 
-  <header class.looking={session.world.game.is_look()}>
+  <header class.twanging={@is_twanging} class.looking={session.world.game.is_look()}>
     <h1>"Under the Rice"</h1>
     <p role="status">{@caption}</p>
     if session.world.game.is_grain_offered() { <Gift/> }
