@@ -1,4 +1,5 @@
 // What can be seen of the court and the rice during a throw, in windows of many shapes.
+import math { tau }
 import test_tabs { BoundingBox, BrowserTab, TestColor, css, wait }
 import ./player { canvas, open_game }
 import ./rules/world { World, fitted }
@@ -150,6 +151,30 @@ test "every watcher shows in every look, on other screens and with the board pul
     tab.pointer_up()
     wait(1250ms)
   }
+}
+
+// Whether there's an unbroken ring of white around each pupil.
+fn has_clear_eyes(tab: BrowserTab, figure: Figure) -> Bool {
+  angles = List.filled_by(16, i => tau * F64(i) / 16.0)
+  whites = [-7.3, 7.3].flat_map(
+    side => angles.map(it => bridge(figure).moved(side + 5.0 * it.cos(), 5.0 * it.sin()))
+  )
+  colors(tab, frame_of(tab), whites).all(it => it.b > 200)
+}
+
+fn drag_down_to(tab: BrowserTab, x: F64) {
+  tab.point_at(canvas(), 480.0, 300.0)
+  tab.pointer_down()
+  tab.point_at(canvas(), x, 600.0)
+  wait(500ms)
+}
+
+test "no cord crosses the eyes of the watcher at the far end of a roof" {
+  tab = open_game(square: 35)
+  begin_look(tab)
+  drag_down_to(tab, 10.0)
+  on_roof = court_at(35, 480.0).filter(it => it.stance.is_watching and it.foot.y == 330.0)
+  expect on_roof.size == 1 and has_clear_eyes(tab, on_roof[0])
 }
 
 // These include both sides of each size at which the style sheet changes the layout.
