@@ -169,12 +169,31 @@ fn drag_down_to(tab: BrowserTab, x: F64) {
   wait(500ms)
 }
 
+fn roof_watchers(square: Int) -> List<Figure> {
+  court_at(square, 480.0).filter(it => it.stance.is_watching and it.foot.y <= 330.0)
+}
+
 test "no cord crosses the eyes of the watcher at the far end of a roof" {
   tab = open_game(square: 35)
   begin_look(tab)
   drag_down_to(tab, 10.0)
-  on_roof = court_at(35, 480.0).filter(it => it.stance.is_watching and it.foot.y == 330.0)
-  expect on_roof.size == 1 and has_clear_eyes(tab, on_roof[0])
+  expect has_clear_eyes(tab, roof_watchers(35)[0])
+}
+
+test "nothing touches the eyes of any watcher on a roof, whichever way the board is pulled" {
+  set_time_limit(240s)
+  tab = open_game()
+  for square in 32..=64 {
+    if roof_watchers(square).is_empty() { continue }
+    tab.store(:local, "progress", "\{\"throws\":{square - 1}}")
+    tab.reload()
+    begin_look(tab)
+    for x in [10.0, 950.0] {
+      drag_down_to(tab, x)
+      expect (square, roof_watchers(square).count(it => not has_clear_eyes(tab, it))) == (square, 0)
+      tab.pointer_up()
+    }
+  }
 }
 
 // These include both sides of each size at which the style sheet changes the layout.
