@@ -26,7 +26,7 @@ It's proved that their points on the stage then depend only on a numbered round 
 It's proved that no courtier keeps a place from one round to the next, and that no two share one. It's proved that each part in their arrangement that's watching goes on watching. For every look until the board is full, it's proved that more are watching than in the last, and that the plaque's words give the number of watchers who are placed on the stage. That different places are far apart is only tested, and so is that each watcher can be seen:
 
 - Staring faces are counted from pixels in all 32 looks, in three windows. In two of those the board is pulled right down.
-- It's proved that the board never sinks past its full stretch. That this keeps it and the hanging rice above every watcher's eyes is tested with generated pulls, flicks and pokes. Its thin cords can still cross a face.
+- It's proved that the board never sinks past its full stretch. That this keeps it and the hanging rice above every watcher's eyes is tested with generated pulls, flicks and pokes. Its cords pass behind the courtiers, and the eyes of those on the roofs are checked with it pulled to each side.
 - The plaque is measured against everyone's eyes in four looks, at 99 window sizes from 320 by 280 up, with the browser's usual text size.
 
 **The game and its save are replaced only on your say-so.**

@@ -96,7 +96,7 @@ test "not one courtier stirs in a look, whatever is done to the board or the set
   tab.resize(1200, 956)
   begin_look(tab)
 
-  // The board's cords swing across the far ends of the roofs, so only one side counts there.
+  // The board's cords swing behind the far ends of the roofs, so only one side counts there.
   edges = court_at(square, 600.0).flat_map(outline).filter(it => it.y > 330.0 or it.x.abs() < 385.0)
   first_sight = colors(tab, frame_of(tab), edges)
   tab.key_down("down")

@@ -4,12 +4,14 @@ import ../stage/geometry { Point, both_sides }
 import ../stage/sheet { Sheet }
 import ./pen { Pen }
 
-pub fn draw(pen: Pen, sheet: Sheet) {
+pub fn draw_cords(pen: Pen, sheet: Sheet) {
   for side in both_sides {
     draw_cord(pen, Point(side * 440.0, 327.0), sheet.point(4.0 + 4.0 * side, 8.0))
     draw_cord(pen, Point(side * 440.0, 475.0), sheet.point(4.0 + 4.0 * side, 0.0))
   }
+}
 
+pub fn draw(pen: Pen, sheet: Sheet) {
   rim = outline(sheet)
   pen.line(:dark_gold, 16.0, rim.map(point => point.moved(0.0, 7.0)))
   pen.line(:yellow, 16.0, rim)

@@ -50,6 +50,7 @@ fn draw_court(pen: Pen, camera: Camera, sheet: Sheet, world: World) {
   palace.draw(pen, camera)
   props.draw_carpet(pen, world.game.round())
   for item in borrowed.filter(it => not it.is_in_front()) { props.draw(pen, item, is_awake) }
+  board.draw_cords(pen, sheet)
   for figure in crowd.figures(world) { courtiers.draw(pen, figure) }
   for item in borrowed.filter(it => it.is_in_front()) { props.draw(pen, item, is_awake) }
   if is_awake { props.draw_gift(pen, world.seconds) }
