@@ -52,3 +52,11 @@ test "no key pulls the board from behind the question about starting over" {
   wait(1s)
   expect total(tab) == "7"
 }
+
+test "after a click on Mute, the space bar still pulls the board and the sound stays off" {
+  tab = open_game()
+  tab.click("Mute")
+  tab.press("space")
+  wait(1s)
+  expect total(tab) == "3" and tab.is_visible("Unmute")
+}
