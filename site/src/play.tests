@@ -60,3 +60,19 @@ test "after a click on Mute, the space bar still pulls the board and the sound s
   wait(1s)
   expect total(tab) == "3" and tab.is_visible("Unmute")
 }
+
+const ways_to_click: List<List<Text>> = [
+  ["Start over", "Cancel"],
+  ["Start over", "Sweep it away"],
+  ["Mute", "Unmute"],
+  ["Take the grain"],
+]
+
+test "the space bar takes hold of the board after a click on any of the game's buttons" {
+  set_time_limit(120s)
+  tab = open_game(square: 65)
+  for button in ways_to_click[each(0..4)] { tab.click(button) }
+  wait(200ms)
+  tab.key_down("space")
+  expect tab.count(css("canvas.held")) == 1
+}
