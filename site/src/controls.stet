@@ -6,7 +6,8 @@ import ./session
 pub view Controls() {
   live sound_label = if play.is_muted { "Unmute" } else { "Mute" }
 
-  <div class="controls">
+  // A click mustn't leave the focus on a button, or the space bar would press that again.
+  <div class="controls" on.mousedown={event.prevent_default()}>
     <button
       class="ghost icon"
       aria-label={@sound_label}
