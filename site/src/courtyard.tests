@@ -1,6 +1,6 @@
 // These tests read the canvas's pixels.
 import test_tabs { BrowserTab, wait }
-import ./player { color, fling, is_rice, open_game, pull }
+import ./player { canvas, color, fling, is_rice, open_game, pull }
 import ./rules/world { World }
 import ./stage/crowd
 
@@ -137,4 +137,12 @@ test "the courtiers hop after a landing, unless less motion is asked for" {
   fling(tab, 100.0)
   wait(1s)
   expect (colors_across_the_crowd(tab) == at_rest) == wants_calm
+}
+
+test "the picture reaches the bottom of a window that spans two sharp screens" {
+  set_time_limit(120s)
+  tab = open_game()
+  tab.resize(5120, 400, pixel_ratio: 2.0)
+  wait(100ms)
+  expect tab.color_at(canvas(), 100.0, 330.0).a == 255
 }
