@@ -146,3 +146,22 @@ test "the picture reaches the bottom of a window that spans two sharp screens" {
   wait(100ms)
   expect tab.color_at(canvas(), 100.0, 330.0).a == 255
 }
+
+fn canvas_pixels(tab: BrowserTab, side: Str) -> F64 {
+  tab.attribute(canvas(), side)?.to_float() else panic("the canvas has no {side}")
+}
+
+test "the canvas's pixels are square, at any size and sharpness" {
+  set_time_limit(120s)
+  tab = open_game(square: 40)
+  for (width, height) in [(333, 777), (1366, 768), (4200, 400), (8000, 400), (400, 5000)] {
+    for ratio in [0.75, 1.25, 3.0] {
+      tab.resize(width, height, pixel_ratio: ratio)
+      wait(100ms)
+      box = tab.bounding_box(canvas())
+      across = canvas_pixels(tab, "width") / box.width
+      down = canvas_pixels(tab, "height") / box.height
+      expect across.is_near(down, 0.005)
+    }
+  }
+}
