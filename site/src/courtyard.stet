@@ -8,6 +8,9 @@ import ./stage/camera { Camera }
 // A hidden tab gets no frames. Limiting the gap keeps a look from running out while nobody's there.
 const longest_frame = 250
 
+// Some browsers refuse a canvas that has more pixels than this on a side.
+const longest_side = 8192
+
 pub view Courtyard() {
   <canvas
     role="img"
@@ -39,9 +42,9 @@ fn animate(canvas: HTMLCanvasElement) {
 // Gives the canvas as many pixels as it covers. More than two to a CSS pixel would only cost time.
 fn fit(canvas: HTMLCanvasElement) -> Camera {
   (width, height) = (F64(max(canvas.client_width, 1)), F64(max(canvas.client_height, 1)))
-  density = min(window.device_pixel_ratio, 2.0)
-  columns = (width * density).ceil().to_int_clamped(1, 8192)
-  rows = (height * density).ceil().to_int_clamped(1, 8192)
+  density = min(min(window.device_pixel_ratio, 2.0), F64(longest_side) / max(width, height))
+  columns = (width * density).ceil().to_int_clamped(1, longest_side)
+  rows = (height * density).ceil().to_int_clamped(1, longest_side)
   if canvas.width != columns { canvas.width = columns }
   if canvas.height != rows { canvas.height = rows }
   Camera { width, height }
