@@ -12,7 +12,7 @@ const most_throws = 1_000_000_000
 data Progress { throws: Int = 0 } where 0 <= throws <= most_throws
 Progress is Json
 
-const progress_key = "progress"
+pub const progress_key = "progress"
 
 live progress = storage.slot(progress_key, Progress {})
 

@@ -45,6 +45,10 @@ pub proof fn flights_are_bearable(flight: Flight) {
 
 // How far along its arc the rice is, from 0 on the board to 1 at the top.
 pub fn Flight.lift(self) -> F64 {
+  // It's at the top for the whole of the hang time, and at no other.
+  claim if @rise_time() <= @elapsed <= @rise_time() + @hang_time() { result == 1.0 }
+  claim if @elapsed < @rise_time() or @rise_time() + @hang_time() < @elapsed { result < 1.0 }
+
   from_board = min(@elapsed, @duration() - @elapsed)
   to_top = 1.0 - min(F64(from_board) / F64(@rise_time()), 1.0)
   1.0 - to_top * to_top

@@ -61,6 +61,10 @@ pub fn Game.is_giant_awake(self) -> Bool { @round() >= waking_round }
 
 // This is true from the first sight of the giant awake.
 pub fn Game.is_grain_offered(self) -> Bool {
+  // Taking it starts over with no question, so it's never offered to a game that isn't finished.
+  claim if result { @throws >= 63 }
+  claim result == (@throws >= 64 or (@throws == 63 and @flight is some(last) and last.has_split()))
+
   @round() > waking_round or (@is_giant_awake() and @has_split())
 }
 

@@ -133,6 +133,8 @@ pub fn World.fullness(self) -> F64 {
 // The same world without its hops, its wobble or its drifting sky. The rice still flies.
 pub fn World.calmed(self) -> World {
   claim result.game == @game and identical(result.crowd_reach, @crowd_reach)
+  claim result.seconds == 0.0 and result.seconds_since_landing == 60.0
+  claim if @hand is :empty { result.bounce.offset == 0.0 and result.sway.offset == 0.0 }
 
   still = World { game: @game, crowd_reach: @crowd_reach }
   if @hand is :empty { return still }

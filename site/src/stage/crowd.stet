@@ -27,6 +27,7 @@ table Ledge    | spots: Int | y: F64 | inner: F64 | outer: F64 {
 // Lists the courtiers from the back of the stage to the front.
 pub fn figures(world: World) -> List<Figure> {
   claim result.size == 64
+  claim is_permutation(result.map(figure => figure.stance), stances(world.game.round()))
   claim result.count(figure => figure.stance.is_watching) == staring(world.game.round())
 
   round = world.game.round()
