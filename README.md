@@ -11,6 +11,14 @@ Drag down anywhere on the picture and let go. Or hold the space bar or the down 
 
 It's written in Stet, whose pages are experimental. It needs Node 22.15 or later.
 
+## Questions for the owner
+
+1. **Should the looks begin before square 32?** By square 30 the rice covers every courtier, and only the dome and a few tips show. A throw there shows the lamps lit, but nobody has moved or is watching. Beginning sooner would need the giant's 32 rounds to be paced again.
+2. **Is swapping places "standing somewhere new"?** From square 56 everyone is in the giant. Each still takes a new place in it, but that shows only as a new pattern of robes. The alternative is to keep some of them milling about.
+3. **Should there be more watchers after the ending?** The brief says "each time", and they stop at 48 and the giant. The alternatives are to add eyes for ever, or to allow no more throws.
+4. **Should a pull that's let go during a flight be kept?** It only shakes the board, however hard it was. It could instead throw the rice again as it lands.
+5. **Should two tabs share one game?** They play separately, and the farther game is saved, so an old tab can bring back a game that was swept away in another. They could instead follow each other.
+
 ## Its rules, and what's proved
 
 **The count is exact through all sixty-four squares.**
@@ -23,19 +31,19 @@ A pull is a whole percentage of the full stretch. It's proved that a longer hold
 It's proved that their points on the stage then depend only on a numbered round and on how widely the crowd is spread. It's proved that neither time, the hand nor a new window size changes either of those during a look, that the round moves on after every look, and that no courtier is drawn while the rice is down. Painting them is only tested: each courtier's outline is compared through four looks, and each is found again after the window is widened or narrowed. That the resting rice covers the palace is only tested too.
 
 **Each time, everyone is somewhere new, and more of them are looking at you.**
-It's proved that no courtier keeps a place from one round to the next, and that no two share one. It's proved that each part in their arrangement that's watching goes on watching. For every look until the board is full, it's proved that more are watching than in the last, and that the plaque's words give the number of watchers who are placed on the stage. That different places are far apart is only tested, and so is that each watcher can be seen:
+It's proved that no courtier keeps a place from one round to the next, that no two share one, and that the stage is given just those courtiers and places. It's proved that each part in their arrangement that's watching goes on watching. For every look until the board is full, it's proved that more are watching than in the last, and that the plaque's words give the number of watchers who are placed on the stage. That different places are far apart is only tested, and so is that each watcher can be seen:
 
 - Staring faces are counted from pixels in all 32 looks, in three windows. In two of those the board is pulled right down.
 - It's proved that the board never sinks past its full stretch. That this keeps it and the hanging rice above every watcher's eyes is tested with generated pulls, flicks and pokes. Its cords pass behind the courtiers, and the eyes of those on the roofs are checked with it pulled to each side.
-- The plaque is measured against everyone's eyes in four looks, at 99 window sizes from 320 by 280 up, with the browser's usual text size.
+- The plaque is measured against everyone's eyes in four looks, at 117 window sizes from 320 by 280 up, with the browser's usual text size. With larger text it can cover a face in a very short window.
 
 **The game and its save are replaced only on your say-so.**
-It's proved, for every handler and task, that the page starts over only after a yes to its question, or from the "Take the grain" button once that's offered. It's proved that it saves the game at every landing, and otherwise only on starting over, and that only the code for lifting a key or a pointer throws the rice. These proofs rest on Stet's experimental model of a page. They wouldn't catch new code in session.stet that assigns to its own var, or the mute button's code writing to the wrong key. Which events call that code, what's saved, reloading and two tabs are only tested. A save's range is checked when it's read, and a bad one gives a new game.
+It's proved, for every handler and task, that the page starts over only after a yes to its question, or from the "Take the grain" button, which is offered only once a full board has been thrown. It's proved that it saves whenever the rice splits or lands, and otherwise only on starting over. It's proved that such a save is behind neither the count that's shown nor the save that it has just read, and that only the code for lifting a key or a pointer throws the rice. These proofs rest on Stet's experimental model of a page. They wouldn't catch new code in session.stet that assigns to its own var. Which events call that code is only tested, as are reading and writing the browser's storage, the notice of a failed save, reloading and two tabs. A save's range is checked when it's read, and a bad one gives a new game.
 
 **Weight deepens the stretch and slows the wobble.**
 This is proved of the spring's two settings. Its motion is only tested.
 
-Dropping a pull, muting, the choice of notes, the count's fit on small screens and the plaque's comparisons of weight are only tested. No test hears the sound itself. It isn't proved that the page never panics, so a sum or an index that the compiler can't prove safe is checked at run time.
+That the plaque hides none of the rice by day is only tested, on two squares at the same 117 window sizes. Dropping a pull, muting, where the focus goes, the choice of notes, the count's fit on small screens and the plaque's comparisons of weight are only tested. No test hears the sound itself. It isn't proved that the page never panics, so a sum or an index that the compiler can't prove safe is checked at run time.
 
 ## Where the brief was silent
 
