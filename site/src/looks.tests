@@ -1,7 +1,7 @@
 // What can be seen of the court and the rice during a throw, in windows of many shapes.
 import math { tau }
 import test_tabs { BoundingBox, BrowserTab, TestColor, css, wait }
-import ./player { canvas, open_game }
+import ./player { canvas, open_game, store_game }
 import ./rules/world { World, fitted }
 import ./stage/crowd { Figure, figures }
 import ./stage/geometry { Point }
@@ -73,6 +73,7 @@ test "the courtiers spread out to suit a new window once they're hidden" {
   begin_look(tab)
   hats = court_at(39, 800.0).map(hat)
   next_sight = colors(tab, frame_of(tab), hats)
+  store_game(tab, 39)
   tab.reload()
   begin_look(tab)
   expect colors(tab, frame_of(tab), hats) == next_sight
@@ -185,7 +186,7 @@ test "nothing touches the eyes of any watcher on a roof, whichever way the board
   tab = open_game()
   for square in 32..=64 {
     if roof_watchers(square).is_empty() { continue }
-    tab.store(:local, "progress", "\{\"throws\":{square - 1}}")
+    store_game(tab, square)
     tab.reload()
     begin_look(tab)
     for x in [10.0, 950.0] {

@@ -3,11 +3,15 @@ import test_tabs { BrowserTab, css, open_blank_tab, wait }
 
 pub fn canvas() -> Text { css("canvas") }
 
+pub fn store_game(tab: BrowserTab, square: Int) {
+  tab.store(:local, "progress", "\{\"throws\":{square - 1}}")
+}
+
 // In this window the canvas is 960 by 860, so a pixel is one of the stage's units.
 pub fn open_game(square: Int = 1) -> BrowserTab {
   tab = open_blank_tab()
   tab.resize(960, 956)
-  tab.store(:local, "progress", "\{\"throws\":{square - 1}}")
+  store_game(tab, square)
   tab.visit("/")
   tab.set_frame_rate(10)
   wait(200ms)
