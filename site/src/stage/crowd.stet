@@ -39,6 +39,7 @@ pub fn figures(world: World) -> List<Figure> {
     }
   })
 
+  prove placed.map(figure => figure.stance) == stances(round)
   placed.sorted_by(figure => figure.foot.y)
 }
 
