@@ -11,13 +11,21 @@ Drag down anywhere on the picture and let go. Or hold the space bar or the down 
 
 It's written in Stet, whose pages are experimental. It needs Node 22.15 or later.
 
-## Questions for the owner
+## Meeting the courtiers
 
-1. **Should the looks begin before square 32?** By square 30 the rice covers every courtier, and only the dome and a few tips show. A throw there shows the lamps lit, but nobody has moved or is watching. Beginning sooner would need the giant's 32 rounds to be paced again.
-2. **Is swapping places "standing somewhere new"?** From square 56 everyone is in the giant. Each still takes a new place in it, but that shows only as a new pattern of robes. The alternative is to keep some of them milling about.
-3. **Should there be more watchers after the ending?** The brief says "each time", and they stop at 48 and the giant. The alternatives are to add eyes for ever, or to allow no more throws.
-4. **Should a pull that's let go during a flight be kept?** It only shakes the board, however hard it was. It could instead throw the rice again as it lands.
-5. **Should two tabs share one game?** They play separately, and the farther game is saved, so an old tab can bring back a game that was swept away in another. They could instead follow each other.
+- Each of the 64 has a name, an office and a line, which follow the person in every game.
+- In a look, from the split until the rice begins to fall, a press on a watcher meets them. Failing that, it meets the nearest watcher whose face is within 24 screen pixels, measured to its edge. The press can still become a pull.
+- The left and right arrows move a marker among the watchers who are strangers, going round at each end, and Enter meets the marked one.
+- A meeting chimes, and puts the name on the plaque. That courtier glows for the rest of the look, and wears a garland from the next. After the landing, the plaque adds the last newcomer's line until the next throw. While the book is empty, the buried palace's plaque says how to meet someone.
+- Meeting someone again only repeats their name. There's no chime or glow, and their line is left to the book.
+- Everyone watches before the board is full, and in one of any two looks in a row once the giant is awake. In a look that begins with all 64 met, the awake giant wears a garland and knows you.
+
+## The guest book
+
+- Its button shows once the palace is buried, or anyone has been met. Opening it drops any pull. While it's open nothing pulls the board or meets anyone, and a flight goes on.
+- Each meeting is saved at once, apart from the rice. An old save has an empty book, and a damaged book costs no rice.
+- Tabs share the book, and each shows the others' meetings as they happen.
+- "Take the grain" keeps the book, and "Start over" erases it. **A tab that's still open then empties its book too,** and never brings the old one back. It keeps its own rice, and saves that again at its next throw.
 
 ## Its rules, and what's proved
 
@@ -49,8 +57,10 @@ That the plaque hides none of the rice by day is only tested, on two squares at 
 
 - The large number is all the rice on the board. It changes when the grains split.
 - The board has a full stretch. Dragging past it pulls no harder, and no flick swings it lower. A pull under 5% only shakes it, and so does letting go while the rice is in the air.
-- The palace is buried at square 32. A look then lasts from about 0.7 to 4.1 seconds, and waits while the tab is hidden.
+- The palace is buried at square 32, where the looks begin. A look lasts from about 0.7 to 4.1 seconds, and waits while the tab is hidden.
 - A held key is timed in whole frames.
+- On an upright screen the rice takes at most a quarter of a look, and the court spreads over the rest.
+- A new place in the giant counts as somewhere new.
 - If the window changes during a look, the crowd waits until it's hidden to spread out or close up. Meanwhile the view backs away if it has to, to keep everyone in the picture.
 - Before the burial, the plaque slides out of sight for each throw, if the window leaves the rice no room to split beside it or below it.
 - During a look the plaque spreads sideways, and in a short window it drops its title, to keep clear of the roofs.
