@@ -1,5 +1,5 @@
 // These tests read the canvas's pixels.
-import test_tabs { BrowserTab, wait }
+import test_tabs { BrowserTab, TestColor, wait }
 import ./player { canvas, color, fling, is_rice, open_game, pull }
 import ./rules/world { World }
 import ./stage/crowd
@@ -126,6 +126,27 @@ test "the giant opens its eyes and offers its grain only once the board is full"
 test "the sky over the rice turns yellow, then coral, then dark" {
   (square, sky) = each((33, 0x3cc8c0), (41, 0xffd23f), (46, 0xff8570), (60, 0x10343f))
   expect color(open_game(square: square), 470.0, 10.0) == sky
+}
+
+test "the sun fades into the sky as the thrown rice thickens, and is never darker than it" {
+  set_time_limit(120s)
+  var glares = List<Int>()
+  for square in [21, 23, 25, 28, 31] {
+    tab = open_game(square: square)
+    fling(tab, 200.0)
+    wait(800ms)
+
+    // Loose grains hang before the sun's lower edge, and they're bluer than it is.
+    var edge = List<TestColor>()
+    for x in 800..840 by 2 { edge.push(tab.color_at(canvas(), F64(x), 192.0)) }
+    sun = edge.sorted_by(it => it.b)[0]
+    sky = tab.color_at(canvas(), 860.0, 250.0)
+    expect sun.g >= sky.g
+    glares.push(sun.r - sky.r)
+    tab.close()
+  }
+
+  expect glares[0] > glares[1] > glares[2] > 0 and glares[3..] == [0, 0]
 }
 
 test "the courtiers hop after a landing, unless less motion is asked for" {

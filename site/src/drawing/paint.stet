@@ -6,7 +6,7 @@ pub table Paint  | by_day: u32 | by_lamplight: u32 {
   cloud          | 0x7fe0d4    | 0x0d303d
   mountain       | 0x27ada9    | 0x0e3542
   hill           | 0x169496    | 0x11404c
-  sun            | 0xffd84d    | 0x0a2733
+  sun            | 0xffd84d    | 0xffd84d
   pale_wall      | 0xffa088    | 0x51304a
   wall           | 0xff8570    | 0x452841
   shaded_wall    | 0xec6a5c    | 0x38223a
@@ -30,8 +30,8 @@ pub table Paint  | by_day: u32 | by_lamplight: u32 {
 
 // The paint as CSS writes it. `dusk` runs from 0 in the sun to 1 by lamplight.
 pub fn Paint.at(self, dusk: F64) -> Text {
-  // Yellow turns muddy on its way to teal, so these two change over quickly.
-  share = if self is :sun | :window { ramp(dusk, 0.23, 0.24) } else { dusk }
+  // Yellow turns muddy on its way to teal, so the windows change over quickly.
+  share = if self is :window { ramp(dusk, 0.23, 0.24) } else { dusk }
   channels = [16, 8, 0].map(
     shift => mix(F64((@by_day >> shift) & 255), F64((@by_lamplight >> shift) & 255), share).round()
   )

@@ -1,6 +1,6 @@
 // The palace and the land behind it, apart from the pieces that the courtiers carry off.
 import ../stage/camera { Camera }
-import ../stage/geometry { Point, both_sides, scatter }
+import ../stage/geometry { Point, both_sides, ramp, scatter }
 import ./heavens { draw_cloud }
 import ./pen { Pen }
 
@@ -25,7 +25,10 @@ fn repeats(camera: Camera, spacing: F64) -> List<(Int, F64)> {
 
 fn draw_sky(pen: Pen, camera: Camera) {
   pen.block(:sky, 0.0, 2.0 * camera.reach(), camera.top(), floor)
-  pen.disc(:sun, Point(0.68 * camera.reach(), 130.0), 74.0)
+  pen.faded(
+    ramp(pen.dusk, 0.6, 0.0),
+    () => pen.disc(:sun, Point(0.68 * camera.reach(), 130.0), 74.0),
+  )
   for (i, x) in repeats(camera, 520.0) {
     draw_cloud(pen, Point(x + 90.0 * scatter(i, 1), 130.0 + 110.0 * scatter(i, 2)))
   }
