@@ -30,9 +30,13 @@ fn stacked_count(round: Round) -> Int { (3 * (round - 3)).clamp(0, courtier_coun
 // One more turns to look in each of the first sixteen rounds, and two more in each of the rest.
 pub fn watcher_count(round: Round) -> Int { min(round + max(round - 16, 0), first_head_part) }
 
-// The multipliers only shuffle. Each shares no factor with the number that it's divided by.
+// Everyone moves up one part in each round. That alone would keep them in the head for sixteen
+// rounds, so once the giant is awake they also swap with whoever is half of the court away.
+fn swaps(round: Round) -> Int { max(round + 1 - waking_round, 0) }
+
+// The odd multipliers only shuffle. Each shares no factor with the number that it's divided by.
 pub fn stance(part: Part, round: Round) -> Stance {
-  courtier = (37 * part + 27 * round) % courtier_count
+  courtier = (37 * part + 27 * round + 32 * swaps(round)) % courtier_count
   spot = (35 * courtier + 41 * round) % spot_count
   turn_to_look = (29 * part) % first_head_part
   Stance {
@@ -47,6 +51,10 @@ pub fn stances(round: Round) -> List<Stance> {
   claim every part in 0..courtier_count { result[part] == stance(part, round) }
 
   List.filled_by(courtier_count, part => stance(part, round))
+}
+
+pub fn is_watching(courtier: Courtier, round: Round) -> Bool {
+  stances(round).any(it => it.courtier == courtier and it.is_watching)
 }
 
 pub proof fn everyone_stands_somewhere_new(part: Part, next_part: Part, round: Round, next: Round) {
