@@ -29,7 +29,7 @@ fn animate(canvas: HTMLCanvasElement) {
   var last_frame = (await Window.next_frame()).round()
   loop {
     camera = fit(canvas)
-    session.fit_crowd(camera.reach())
+    session.fit_crowd(camera.room())
     wants_calm = Window.matches_media("(prefers-reduced-motion: reduce)")
     world = if wants_calm { session.world.calmed() } else { session.world }
     scene.draw(context, camera, world)

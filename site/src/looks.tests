@@ -11,13 +11,15 @@ import ./stage/sheet { Sheet }
 with test_tabs
 
 // Where the stage is on the canvas. It's worked out afresh, so as not to share the camera's slips.
-data Frame { scale: F64, origin: Point }
+pub data Frame { scale: F64, origin: Point, depth: F64 }
 
-// The stage has to show at least as far as `reach` on each side.
-fn frame_of(tab: BrowserTab, reach: F64 = 480.0) -> Frame {
+// The stage has to show at least as far as `reach` on each side, and `height` from top to bottom.
+// `sky` is the share of the spare height that's above it, which is more by day than in a look.
+pub fn frame_of(tab: BrowserTab, reach: F64 = 480.0, height: F64 = 860.0, sky: F64 = 0.2) -> Frame {
   box = tab.bounding_box(canvas())
-  scale = min(box.width / (2.0 * reach), box.height / 860.0)
-  Frame { scale, origin: Point(box.width / 2.0, 0.85 * (box.height - 860.0 * scale)) }
+  scale = min(box.width / (2.0 * reach), box.height / height)
+  spare = box.height / scale - 860.0
+  Frame { scale, origin: Point(box.width / 2.0, sky * spare * scale), depth: (1.0 - sky) * spare }
 }
 
 fn Frame.pixel(self, point: Point) -> Point { @origin.moved(@scale * point.x, @scale * point.y) }
@@ -31,7 +33,9 @@ fn colors(tab: BrowserTab, frame: Frame, points: [Point]) -> List<TestColor> {
   found
 }
 
-fn court_at(square: Int, reach: F64) -> List<Figure> { figures(fitted(square - 1, reach)) }
+pub fn court_at(square: Int, reach: F64, depth: F64 = 0.0) -> List<Figure> {
+  figures(fitted(square - 1, reach, depth: depth))
+}
 
 // Throws as hard as possible, and waits for the top of the arc. The look then has four seconds
 // left.
@@ -45,8 +49,8 @@ fn begin_look(tab: BrowserTab) {
 
 // The middle of a hat or a hood. It's far from any edge, so its color is the same at any scale.
 fn hat(figure: Figure) -> Point {
-  if figure.stance.place is :standing(_) { return figure.foot.moved(0.0, -54.0) }
-  figure.foot.moved(0.0, if figure.is_upside_down { 33.0 } else { -33.0 })
+  if figure.stance.place is :standing(_) { return figure.foot.moved(0.0, -54.0 * figure.size) }
+  figure.foot.moved(0.0, figure.size * (if figure.is_upside_down { 33.0 } else { -33.0 }))
 }
 
 test "the courtiers keep their places, and stay in the picture, if the window changes in a look" {
@@ -62,6 +66,36 @@ test "the courtiers keep their places, and stay in the picture, if the window ch
   wait(500ms)
   last_sight = colors(tab, frame_of(tab, reach: reach), hats)
   for i in 0..64 { expect last_sight[i] == first_sight[i] }
+}
+
+test "the courtiers keep their places, and stay in the picture, if a phone is turned in a look" {
+  set_time_limit(120s)
+  tab = open_game(square: 38)
+  tab.resize(390, 800, pixel_ratio: 2.0)
+  begin_look(tab)
+  upright = frame_of(tab)
+  hats = court_at(38, 480.0, depth: upright.depth).map(hat)
+  first_sight = colors(tab, upright, hats)
+  tab.resize(800, 390, pixel_ratio: 2.0)
+  wait(500ms)
+  expect colors(tab, frame_of(tab, height: 860.0 + upright.depth / 0.8), hats) == first_sight
+}
+
+test "on an upright phone, the rice has at most a quarter of a look, even when it's pulled down" {
+  set_time_limit(120s)
+  (width, height) = each((390, 800), (320, 560), (360, 900))
+  tab = open_game(square: each(32, 64))
+  tab.resize(width, height)
+  begin_look(tab)
+  tab.key_down("down")
+  wait(1500ms)
+  quarter = tab.bounding_box(canvas()).height / 4.0
+  var pale = 0
+  for x in 0..width by 10 {
+    if tab.color_at(canvas(), F64(x), quarter).b > 200 { pale += 1 }
+  }
+
+  expect pale <= 1  // A loose grain may hang that low.
 }
 
 test "the courtiers spread out to suit a new window once they're hidden" {
@@ -111,8 +145,8 @@ test "not one courtier stirs in a look, whatever is done to the board or the set
 
 // The point between a courtier's eyes.
 fn bridge(figure: Figure) -> Point {
-  if figure.stance.place is :standing(_) { return figure.foot.moved(0.0, -36.0) }
-  figure.foot.moved(0.0, if figure.is_upside_down { 15.0 } else { -15.0 })
+  if figure.stance.place is :standing(_) { return figure.foot.moved(0.0, -36.0 * figure.size) }
+  figure.foot.moved(0.0, figure.size * (if figure.is_upside_down { 15.0 } else { -15.0 }))
 }
 
 fn Frame.reach(self) -> F64 { @origin.x / @scale }
@@ -125,8 +159,9 @@ fn Frame.box(self, middle: Point, width: F64, height: F64) -> BoundingBox {
 // Counts the faces that show the whites of both eyes.
 fn staring_faces(tab: BrowserTab, frame: Frame, square: Int) -> Int {
   var found = 0
-  for figure in court_at(square, frame.reach()).filter(it => it.stance.is_watching) {
-    whites = [-7.5, 7.5].map(side => bridge(figure).moved(side, -5.0))
+  for figure in court_at(square, frame.reach(), depth: frame.depth)
+      .filter(it => it.stance.is_watching) {
+    whites = [-7.5, 7.5].map(side => bridge(figure).moved(side * figure.size, -5.0 * figure.size))
     if colors(tab, frame, whites).all(it => min(it.r, min(it.g, it.b)) > 200) { found += 1 }
   }
 
@@ -212,7 +247,8 @@ test "the plaque covers nobody's eyes, nor the giant's grain, in a window of any
     for height in heights {
       tab.resize(width, height)
       (frame, plaque) = (frame_of(tab), tab.bounding_box(css("header")))
-      var sights = court_at(square, frame.reach()).map(it => frame.box(bridge(it), 33.0, 18.0))
+      court = court_at(square, frame.reach(), depth: frame.depth)
+      var sights = court.map(it => frame.box(bridge(it), 33.0 * it.size, 18.0 * it.size))
       if square == 64 {
         sights.push(frame.box(Point(0.0, 418.0), 192.0, 98.0))
         sights.push(frame.box(Point(341.0, 346.0), 20.0, 40.0))
@@ -235,7 +271,7 @@ fn thrown(square: Int, pull: Int, milliseconds: u16) -> World {
 }
 
 fn plaque_hides_rice(tab: BrowserTab, worlds: [World]) -> Bool {
-  (frame, plaque) = (frame_of(tab), tab.bounding_box(css("header")))
+  (frame, plaque) = (frame_of(tab, sky: 0.85), tab.bounding_box(css("header")))
   if plaque.y + plaque.height <= 0.0 { return false }  // It's above the window.
   rice = worlds.flat_map(it => helpings(Sheet(it), it.game.filled(), it.game.flight))
   rice.any(it => it.grains.any(grain => frame.box(grain.center, 12.0, 12.0).overlaps(plaque)))

@@ -4,7 +4,7 @@ import json { Json }
 import storage
 import ./rules/game { Game }
 import ./rules/hand { Hand }
-import ./rules/world { Happening, World }
+import ./rules/world { Happening, Room, World }
 
 // Nobody could throw this often in sixty years. It keeps a forged save from overflowing.
 const most_throws = 1_000_000_000
@@ -48,10 +48,10 @@ pub fn set_hand(hand: Hand) {
   @world.set_hand(hand)
 }
 
-pub fn fit_crowd(reach: F64) {
+pub fn fit_crowd(room: Room) {
   claim @world.game == old @world.game
 
-  @world.fit_crowd(reach)
+  @world.fit_crowd(room)
 }
 
 pub fn let_go() {

@@ -8,10 +8,10 @@ import ./pen { Pen }
 const leg_length = 7.0
 
 pub fn draw(pen: Pen, figure: Figure) {
-  match figure.stance.place {
+  pen.placed(figure.foot, 0.0, figure.size, () => match figure.stance.place {
     :standing(_) => draw_standing(pen, figure)
     :stacked(part) => draw_stacked(pen, figure, is_in_head: part >= first_head_part)
-  }
+  })
 }
 
 // A robe's own color, and that of its lining.
@@ -20,10 +20,10 @@ fn robe(courtier: Courtier) -> (Paint, Paint) {
 }
 
 fn draw_standing(pen: Pen, figure: Figure) {
-  pen.faded(0.16, () => pen.oval(:ink, figure.foot, 24.0 - 0.25 * figure.hop, 3.5))
+  pen.faded(0.16, () => pen.oval(:ink, origin, 24.0 - 0.25 * figure.hop, 3.5))
   inward = -figure.foot.x.sign()
   tilt = inward * figure.hop / 220.0
-  pen.placed(figure.foot.moved(0.0, -leg_length - figure.hop), tilt, 1.0, () => {
+  pen.placed(Point(0.0, -leg_length - figure.hop), tilt, 1.0, () => {
     draw_body(pen, figure.stance.courtier, kick: figure.hop / 5.0)
     draw_hat(pen, figure.stance.courtier)
     if figure.stance.is_watching {
@@ -80,15 +80,10 @@ fn draw_stacked(pen: Pen, figure: Figure, is_in_head: Bool) {
   }
 
   height = if figure.is_upside_down { -courtier_height } else { courtier_height }
-  pen.triangle(
-    if figure.is_upside_down { lining } else { cloth },
-    figure.foot,
-    courtier_width,
-    height,
-  )
+  pen.triangle(if figure.is_upside_down { lining } else { cloth }, origin, courtier_width, height)
   if is_in_head { return }
 
-  bridge = figure.foot.moved(0.0, -0.3 * height)
+  bridge = Point(0.0, -0.3 * height)
   if figure.stance.is_watching { return draw_stare(pen, bridge) }
   from = if figure.is_upside_down { pi } else { 0.0 }
   for side in both_sides {

@@ -107,7 +107,7 @@ fn draw_lamp(pen: Pen, hook: Point, size: F64 = 1.0) {
 
 fn draw_floor(pen: Pen, camera: Camera) {
   pen.block(:floor, 0.0, 2.0 * camera.reach(), floor - 1.0, camera.bottom() + 1.0)
-  rows = ((camera.bottom() - floor) / 44.0).to_int_clamped(0, 20)
+  rows = ((camera.bottom() - floor) / 44.0).to_int_clamped(0, 60)
   for row in 0..=rows {
     for (_, x) in repeats(camera, 130.0) {
       middle = Point(x, floor + 22.0 + 44.0 * F64(row))

@@ -1,12 +1,14 @@
 // Draws the pieces of the palace that the courtiers borrow.
 import math { pi, tau }
 import ../rules/court { Round }
-import ../stage/borrowings { Borrowing }
-import ../stage/geometry { Point, both_sides, origin, ramp }
+import ../rules/world { Room }
+import ../stage/borrowings { Borrowing, banner_length }
+import ../stage/crowd { giant_size, on_giant }
+import ../stage/geometry { Point, both_sides, mix, origin, ramp }
 import ./pen { Pen }
 
 pub fn draw(pen: Pen, borrowing: Borrowing, is_awake: Bool) {
-  pen.placed(borrowing.at, borrowing.angle, 1.0, () => match borrowing.prop {
+  pen.placed(borrowing.at, borrowing.angle, borrowing.size, () => match borrowing.prop {
     :dome => draw_dome(pen)
     :gong if is_awake => draw_eye(pen, inward: -borrowing.at.x.sign())
     :gong => draw_gong(pen, is_eyelid: borrowing.is_on_giant)
@@ -49,7 +51,7 @@ fn draw_banner(pen: Pen) {
     pen.triangle(:turquoise, Point(0.0, 26.0 * F64(i)), 26.0, -26.0)
   }
 
-  pen.disc(:gold, Point(0.0, 198.0), 19.0)
+  pen.disc(:gold, Point(0.0, banner_length), 19.0)
 }
 
 fn draw_basin(pen: Pen, is_playing: Bool) {
@@ -85,19 +87,27 @@ fn draw_garland(pen: Pen) {
 }
 
 // In the last rounds, they unroll a carpet toward you and line it with candles.
-pub fn draw_carpet(pen: Pen, round: Round) {
+pub fn draw_carpet(pen: Pen, round: Round, room: Room) {
   length = 170.0 * ramp(F64(round), 21.0, 32.0)
   if length == 0.0 { return }
 
-  ends = [carpet_edge(-1.0, length), carpet_edge(1.0, length)]
-  pen.polygon(:dark_coral, [carpet_edge(-1.0, 0.0), ends[0], ends[1], carpet_edge(1.0, 0.0)])
+  ends = [carpet_edge(room, -1.0, length), carpet_edge(room, 1.0, length)]
+  pen.polygon(:dark_coral, [
+    carpet_edge(room, -1.0, 0.0),
+    ends[0],
+    ends[1],
+    carpet_edge(room, 1.0, 0.0),
+  ])
   for side in both_sides {
-    pen.line(:dark_gold, 3.0, [carpet_edge(0.8 * side, 0.0), carpet_edge(0.8 * side, length)])
+    pen.line(:dark_gold, 3.0, [
+      carpet_edge(room, 0.8 * side, 0.0),
+      carpet_edge(room, 0.8 * side, length),
+    ])
     for distance in [14.0, 40.0, 70.0, 104.0, 144.0].filter(it => it <= length) {
       pen.placed(
-        carpet_edge(1.35 * side, distance),
+        carpet_edge(room, 1.35 * side, distance),
         0.0,
-        1.0 + distance / 200.0,
+        giant_size(room) * (1.0 + distance / 200.0),
         () => draw_candle(pen),
       )
     }
@@ -106,8 +116,10 @@ pub fn draw_carpet(pen: Pen, round: Round) {
   pen.line(:coral, 16.0, ends)
 }
 
-fn carpet_edge(side: F64, distance: F64) -> Point {
-  Point(side * (70.0 + 0.8 * distance), 700.0 + distance)
+// It runs from the giant's feet to the front of the floor, however deep that is.
+fn carpet_edge(room: Room, side: F64, distance: F64) -> Point {
+  start = on_giant(Point(side * (70.0 + 0.8 * distance), 700.0), room)
+  Point(start.x, mix(start.y, 870.0 + room.depth, distance / 170.0))
 }
 
 fn draw_candle(pen: Pen) {

@@ -46,9 +46,10 @@ fn dusk(world: World) -> F64 {
 }
 
 fn draw_court(pen: Pen, camera: Camera, sheet: Sheet, world: World) {
-  (borrowed, is_awake) = (borrowings(world.game.round()), world.game.is_giant_awake())
+  borrowed = borrowings(world.game.round()).map(it => it.fitted(world.room))
+  is_awake = world.game.is_giant_awake()
   palace.draw(pen, camera)
-  props.draw_carpet(pen, world.game.round())
+  props.draw_carpet(pen, world.game.round(), world.room)
   for item in borrowed.filter(it => not it.is_in_front()) { props.draw(pen, item, is_awake) }
   board.draw_cords(pen, sheet)
   for figure in crowd.figures(world) { courtiers.draw(pen, figure) }

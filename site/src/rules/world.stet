@@ -6,6 +6,10 @@ import ./spring { Spring, full_stretch, stretch }
 
 pub type Happening = split | landing
 
+// How far the crowd may spread, in the stage's units. `reach` is to each side of the palace, and
+// `depth` is the extra floor that a tall window has in front of the stage.
+pub data Room { reach: F64 = 480.0, depth: F64 = 0.0 }
+
 // Other files can't write these fields, so the claims here cover all that can happen to a world.
 pub type World {
   pub readonly game: Game,
@@ -14,9 +18,7 @@ pub type World {
   pub readonly sway: Spring = Spring {},
   pub readonly seconds: F64 = 0.0,
   pub readonly seconds_since_landing: F64 = 60.0,
-
-  // How far the crowd may spread on each side of the palace, in the stage's units.
-  pub readonly crowd_reach: F64 = 480.0,
+  pub readonly room: Room = Room {},
 }
   // The board never sinks past its full stretch. Any lower, it would hang over those on the roofs.
   claim @bounce.offset <= F64(full_stretch(@game.filled()))
@@ -35,14 +37,14 @@ pub fn World.set_hand(edit self, hand: Hand) {
 }
 
 // Spreads the crowd to suit the window. That moves the courtiers, so it has to wait out a look.
-pub fn World.fit_crowd(edit self, reach: F64) {
+pub fn World.fit_crowd(edit self, room: Room) {
   claim if @game.is_buried() and not @game.is_hidden() {
     identical(self, old self)
   } else {
-    identical(self, World { ..old self, crowd_reach: reach })
+    identical(self, World { ..old self, room })
   }
 
-  if not @game.is_look() { @crowd_reach = reach }
+  if not @game.is_look() { @room = room }
 }
 
 // Empties the hand, and returns whether that threw the rice.
@@ -55,7 +57,7 @@ pub fn World.let_go(edit self) -> Bool {
 
   // Letting go never adds a grain or moves a courtier.
   claim @game.counted() == old @game.counted() and @game.round() == old @game.round()
-  claim identical(@crowd_reach, old @crowd_reach)
+  claim identical(@room, old @room)
 
   was_thrown = @game.let_go(@hand.pull())
 
@@ -75,7 +77,7 @@ pub fn World.advance(edit self, milliseconds: u16) -> Happening? {
   // The courtiers move only while they're hidden, and they do so after every look.
   claim if @game.round() != before.round() { @game.is_hidden() }
   claim if @game.is_hidden() and not before.is_hidden() { @game.round() == before.round() + 1 }
-  claim identical(@crowd_reach, old @crowd_reach)
+  claim identical(@room, old @room)
 
   // Time throws nothing. A flight lasts for exactly its duration, whatever the hand is doing.
   claim match before.flight {
@@ -132,11 +134,11 @@ pub fn World.fullness(self) -> F64 {
 
 // The same world without its hops, its wobble or its drifting sky. The rice still flies.
 pub fn World.calmed(self) -> World {
-  claim result.game == @game and identical(result.crowd_reach, @crowd_reach)
+  claim result.game == @game and identical(result.room, @room)
   claim result.seconds == 0.0 and result.seconds_since_landing == 60.0
   claim if @hand is :empty { result.bounce.offset == 0.0 and result.sway.offset == 0.0 }
 
-  still = World { game: @game, crowd_reach: @crowd_reach }
+  still = World { game: @game, room: @room }
   if @hand is :empty { return still }
   World { ..still, hand: @hand, bounce: @bounce, sway: @sway }
 }

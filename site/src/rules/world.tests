@@ -1,5 +1,5 @@
-pub fn fitted(throws: Size, reach: F64) -> World {
-  World { game: Game(throws: throws), crowd_reach: reach }
+pub fn fitted(throws: Size, reach: F64, depth: F64 = 0.0) -> World {
+  World { game: Game(throws: throws), room: Room { reach, depth } }
 }
 
 pub fn just_landed(throws: Size) -> World {

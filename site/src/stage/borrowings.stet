@@ -1,6 +1,8 @@
 // The pieces of the palace that the courtiers borrow for their giant, and where each has got to.
 import math { pi }
 import ../rules/court { Round }
+import ../rules/world { Room }
+import ./crowd { giant_size, on_giant }
 import ./geometry { Point }
 
 // These become its turban, its eyes, its arms, its bowl, its chopsticks and its smile.
@@ -10,7 +12,14 @@ pub type Prop = dome | gong | banner | basin | flagpole | garland
 data Stop { round: Int, at: Point, angle: F64 }
 data Journey { prop: Prop, stops: List<Stop> }
 
-pub data Borrowing { prop: Prop, at: Point, angle: F64, is_home: Bool, is_on_giant: Bool }
+pub data Borrowing {
+  prop: Prop,
+  at: Point,
+  angle: F64,
+  size: F64 = 1.0,
+  is_home: Bool,
+  is_on_giant: Bool,
+}
 
 fn stop(round: Int, x: F64, y: F64, angle: F64) -> Stop { Stop { round, at: Point(x, y), angle } }
 
@@ -82,6 +91,20 @@ pub fn borrowings(round: Round) -> List<Borrowing> {
     is_on_giant = reached == journey.stops.size
     Borrowing { prop: journey.prop, at, angle, is_home: reached == 1, is_on_giant }
   })
+}
+
+// From the top of a banner to the ball that becomes a hand.
+pub const banner_length = 198.0
+
+// A larger giant has a larger face. Its hands stay where they were, to keep them in the picture.
+pub fn Borrowing.fitted(self, room: Room) -> Borrowing {
+  at = on_giant(@at, room)
+  if @is_in_front() { return Borrowing { ..self, at, size: giant_size(room) } }
+  if not @is_on_giant or @prop != :banner { return self }
+
+  hand = @at.moved(-banner_length * @angle.sin(), banner_length * @angle.cos())
+  angle = (at.x - hand.x).atan2(hand.y - at.y)
+  Borrowing { ..self, at, angle, size: at.distance_to(hand) / banner_length }
 }
 
 // Only what's on the giant's head may hide a courtier, since none of those is watching.

@@ -1,18 +1,36 @@
 // Turns the court's places into points on the stage.
 import math { pi }
 import ../rules/court { Part, Round, Spot, Stance, stances, staring }
-import ../rules/world { World }
+import ../rules/world { Room, World }
 import ./drift
 import ./geometry { Point, mix, ramp, scatter }
 
 pub const courtier_width = 60.0
 pub const courtier_height = 50.0
 
-// The giant stands at the bottom of the stairs.
+// The giant stands at the bottom of the stairs, unless it has room to grow down from its tip.
+const giant_tip = Point(0.0, 300.0)
 const giant_foot = 700.0
 
+// With this much extra floor, the buried court spreads out over it.
+const least_depth = 250.0
+
 // `foot` is the middle of the triangle's base, which is its top edge if it's upside down.
-pub data Figure { stance: Stance, foot: Point, is_upside_down: Bool = false, hop: F64 = 0.0 }
+pub data Figure {
+  stance: Stance,
+  foot: Point,
+  size: F64 = 1.0,
+  is_upside_down: Bool = false,
+  hop: F64 = 0.0,
+}
+
+// How many times its usual size the giant is.
+pub fn giant_size(room: Room) -> F64 {
+  if room.depth < least_depth { 1.0 } else { mix(1.0, 1.5, ramp(room.depth, 0.0, 700.0)) }
+}
+
+// Where a point on the giant goes as it grows. Its sides only get longer, so it hides nobody.
+pub fn on_giant(point: Point, room: Room) -> Point { giant_tip.toward(point, giant_size(room)) }
 
 // Each ledge has `spots` on both sides of the palace, and none of them is ever behind the giant.
 table Ledge    | spots: Int | y: F64 | inner: F64 | outer: F64 {
@@ -32,10 +50,10 @@ pub fn figures(world: World) -> List<Figure> {
 
   round = world.game.round()
   placed = stances(round).map(stance => match stance.place {
-    :stacked(part) => in_giant(stance, part)
+    :stacked(part) => in_giant(stance, part, world.room)
     :standing(spot) => {
-      foot = on_ledge(spot, round, world.crowd_reach)
-      Figure { stance, foot, hop: hop(world, stance, foot) }
+      (foot, size) = on_ledge(spot, round, world.room)
+      Figure { stance, foot, size, hop: hop(world, stance, foot) }
     }
   })
 
@@ -47,17 +65,32 @@ pub fn figures(world: World) -> List<Figure> {
 // look.
 pub proof fn the_buried_keep_still(earlier: World, later: World) {
   require earlier.game.is_buried(), later.game.round() == earlier.game.round()
-  require identical(later.crowd_reach, earlier.crowd_reach)
+  require identical(later.room, earlier.room)
   claim identical(figures(later), figures(earlier))
 }
 
-fn on_ledge(spot: Spot, round: Round, reach: F64) -> Point {
+// Gives the foot and the size of whoever stands on a spot.
+fn on_ledge(spot: Spot, round: Round, room: Room) -> (Point, F64) {
   side = if spot % 2 == 0 { -1.0 } else { 1.0 }
+  is_deep = round > 0 and room.depth >= least_depth
+  edge = room.reach - (if is_deep { 20.0 } else { 10.0 })
   var index: Int = spot / 2
   for ledge in Ledge.all {
     if index < ledge.spots {
       share = (F64(index) + 0.4 + 0.2 * scatter(spot, round % 100)) / F64(ledge.spots)
-      return Point(side * mix(ledge.inner, min(ledge.outer, reach - 10.0), share), ledge.y)
+      foot = Point(side * mix(ledge.inner, min(ledge.outer, edge), share), ledge.y)
+      if not is_deep { return (foot, 1.0) }
+
+      // Every other courtier steps forward, to make a new row or to stand beside the giant.
+      step = (index + spot) % 2
+      return match ledge {
+        :back_floor => on_deep_floor(step, side * share * edge, room)
+        :middle_floor => on_deep_floor(2 + step, side * share * edge, room)
+        :front_floor => on_deep_floor(4 + step, side * share * edge, room)
+        :terrace if index % 2 == 1 =>
+          (Point(foot.x, mix(720.0, giant_base(room) - 30.0, F64(index - 1) / 4.0)), 1.0)
+        else => (foot, 1.0)
+      }
     }
 
     index -= ledge.spots
@@ -66,9 +99,18 @@ fn on_ledge(spot: Spot, round: Round, reach: F64) -> Point {
   panic("the ledges have fewer spots than the court uses")
 }
 
+fn giant_base(room: Room) -> F64 { on_giant(Point(0.0, giant_foot), room).y }
+
+// A deep floor has six rows in front of the giant, which grow with it.
+fn on_deep_floor(row: Int, x: F64, room: Room) -> (Point, F64) {
+  size = mix(1.0, giant_size(room), 0.6)
+  (back, front) = (giant_base(room) + 62.0 * size, Ledge.front_floor.y + room.depth - 10.0)
+  (Point(x, mix(back, front, F64(row) / 5.0)), size)
+}
+
 // The rows hold 15, 13, 11 and so on. In each, the upright ones get into place first, and then
 // the others drop head first into the gaps between them.
-fn in_giant(stance: Stance, part: Part) -> Figure {
+fn in_giant(stance: Stance, part: Part, room: Room) -> Figure {
   var index: Int = part, upright = 8
   while index >= 2 * upright - 1 {
     index -= 2 * upright - 1
@@ -79,7 +121,8 @@ fn in_giant(stance: Stance, part: Part) -> Figure {
   column = if is_upside_down { F64(index - upright) + 1.0 } else { F64(index) + 0.5 }
   rows_below = 8 - upright + (if is_upside_down { 1 } else { 0 })
   x = (column - F64(upright) / 2.0) * courtier_width
-  Figure { stance, foot: Point(x, giant_foot - F64(rows_below) * courtier_height), is_upside_down }
+  foot = on_giant(Point(x, giant_foot - F64(rows_below) * courtier_height), room)
+  Figure { stance, foot, size: giant_size(room), is_upside_down }
 }
 
 // They fidget, and hop twice after each landing, until the rice reaches their feet.

@@ -1,7 +1,7 @@
 import ../rules/world { fitted, just_landed }
 
-fn crowd_at(round: Int, reach: F64) -> List<Figure> {
-  figures(fitted(30 + round, reach)).sorted_by(it => it.stance.courtier)
+fn crowd_at(round: Int, reach: F64, depth: F64) -> List<Figure> {
+  figures(fitted(30 + round, reach, depth: depth)).sorted_by(it => it.stance.courtier)
 }
 
 fn middle(figure: Figure) -> Point {
@@ -13,15 +13,33 @@ fn gap(one: Figure, other: Figure) -> F64 {
 }
 
 test "everyone is on the canvas, clear of the others, and plainly somewhere new" {
-  reach = each(480.0, 800.0, 2000.0)
+  (reach, depth) = each((480.0, 0.0), (800.0, 0.0), (2000.0, 0.0), (480.0, 250.0), (480.0, 712.0))
   for round in 1..=40 {
-    (before, now) = (crowd_at(round - 1, reach), crowd_at(round, reach))
+    (before, now) = (crowd_at(round - 1, reach, depth), crowd_at(round, reach, depth))
     for i, figure in now {
       expect figure.foot.x.abs() < reach - 20.0
       expect gap(figure, before[i]) > 25.0
       expect now[..i].all(other => gap(figure, other) > 25.0)
     }
   }
+}
+
+test "on an upright phone, nobody who's standing overlaps anyone else" {
+  depth = each(450.0, 712.0, 1000.0)
+  for round in 1..=25 {
+    standing = crowd_at(round, 480.0, depth).filter(it => it.stance.place is :standing(_))
+    for i, one in standing {
+      expect one.foot.x.abs() + 26.0 * one.size < 480.0
+      for other in standing[..i] {
+        is_beside = (one.foot.x - other.foot.x).abs() > 22.5 * (one.size + other.size)
+        expect is_beside or (one.foot.y - other.foot.y).abs() > 57.0 * max(one.size, other.size)
+      }
+    }
+  }
+}
+
+test "by day, a deep floor moves nobody" {
+  expect crowd_at(0, 480.0, 712.0) == crowd_at(0, 480.0, 0.0)
 }
 
 fn hoppers(square: Int) -> Int {

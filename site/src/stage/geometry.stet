@@ -8,6 +8,8 @@ pub fn Point.toward(self, other: Point, share: F64) -> Point {
   Point(mix(@x, other.x, share), mix(@y, other.y, share))
 }
 
+pub fn Point.distance_to(self, other: Point) -> F64 { (other.x - @x).hypot(other.y - @y) }
+
 pub const origin = Point(0.0, 0.0)
 pub const both_sides = [-1.0, 1.0]
 
