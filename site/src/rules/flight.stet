@@ -30,6 +30,8 @@ pub fn Flight.duration(self) -> Int { 2 * @rise_time() + @hang_time() }
 // The rice splits as it reaches the top of its arc.
 pub fn Flight.has_split(self) -> Bool { @elapsed >= @rise_time() }
 
+pub fn Flight.is_falling(self) -> Bool { @elapsed > @rise_time() + @hang_time() }
+
 pub proof fn a_harder_pull_buys_a_longer_look(gentle: Flight, hard: Flight) {
   require gentle.pull < hard.pull
   require hard.square >= gentle.square or hard.square >= burial_square

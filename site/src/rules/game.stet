@@ -35,6 +35,10 @@ pub fn Game.is_hidden(self) -> Bool { @is_buried() and @flight is none }
 
 pub fn Game.is_look(self) -> Bool { @is_buried() and @flight is not none }
 
+pub fn Game.is_time_to_meet(self) -> Bool {
+  @is_buried() and @flight is some(current) and current.has_split() and not current.is_falling()
+}
+
 // The courtiers' places depend on this alone. Their first move follows the throw that buries them.
 pub fn Game.round(self) -> Round {
   claim (result > 0) == @is_buried()

@@ -1,0 +1,60 @@
+// Who has been met, and what has come of it in this look. Nothing here can change the game.
+import ./book { Book }
+import ./court { Courtier, is_watching }
+import ./game { Game }
+
+pub type Honor = stranger | glow | garland
+
+pub type Guests {
+  pub readonly book: Book,
+
+  // The rest is forgotten at each throw. The newcomers are in the order that they were met.
+  pub readonly newcomers: List<Courtier> = [],
+  pub readonly named: Courtier? = none,
+  pub readonly greetings: Size = 0,
+  pub readonly began_with_everyone: Bool,
+}
+  claim if @began_with_everyone {
+    every courtier: Courtier { @book.has(courtier) }
+  }
+
+// How things stand as a throw begins.
+pub fn Guests.new(book: Book) -> Guests {
+  claim result.book == book and result.newcomers.is_empty() and result.named is none
+  claim result.began_with_everyone == (every courtier: Courtier { book.has(courtier) })
+
+  Guests { book, began_with_everyone: book.is_full() }
+}
+
+// Whether the buried palace's rice is hanging overhead, and this courtier is looking at you.
+pub spec fn can_be_met(courtier: Courtier, game: Game) -> Bool {
+  game.throws >= 31
+    and game.flight is some(flight)
+    and flight.rise_time() <= flight.elapsed <= flight.rise_time() + flight.hang_time()
+    and is_watching(courtier, game.round())
+}
+
+// Returns whether that added them to the book.
+pub fn Guests.meet(edit self, picked: Courtier, game: Game) -> Bool {
+  claim result == (can_be_met(picked, game) and not (old @book).has(picked))
+  claim every courtier: Courtier {
+    @book.has(courtier) == ((old @book).has(courtier) or (result and courtier == picked))
+  }
+
+  claim if can_be_met(picked, game) { @named == picked } else { identical(self, old self) }
+  claim if result { @newcomers == old @newcomers + [picked] } else { @newcomers == old @newcomers }
+  claim @began_with_everyone == old @began_with_everyone
+
+  if not game.is_time_to_meet() or not is_watching(picked, game.round()) { return false }
+  @named = picked
+  @greetings += 1
+  if @book.has(picked) { return false }
+  @book.add(picked)
+  @newcomers.push(picked)
+  true
+}
+
+pub fn Guests.honor(self, courtier: Courtier) -> Honor {
+  if not @book.has(courtier) { return :stranger }
+  if @newcomers.has(courtier) { :glow } else { :garland }
+}
