@@ -55,6 +55,20 @@ main > header p {
   line-height: 1.35;
 }
 
+.greeting { color: var(--turquoise) }
+
+/* In a look, a name goes beside the title, so that the plaque gets no taller. */
+main > header.looking {
+  display: grid;
+  grid-template-columns: auto 1fr;
+  place-items: baseline start;
+  column-gap: 12px;
+}
+
+.looking > :is(p, .gift) { grid-column: 1 / -1 }
+.looking .greeting { grid-area: 1 / 2; justify-self: end }
+.greeting .name { font: 700 1.15rem / 1 var(--font-heading) }
+
 .gift {
   margin-top: 10px;
   border: 0;

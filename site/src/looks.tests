@@ -22,9 +22,9 @@ pub fn frame_of(tab: BrowserTab, reach: F64 = 480.0, height: F64 = 860.0, sky: F
   Frame { scale, origin: Point(box.width / 2.0, sky * spare * scale), depth: (1.0 - sky) * spare }
 }
 
-fn Frame.pixel(self, point: Point) -> Point { @origin.moved(@scale * point.x, @scale * point.y) }
+pub fn Frame.pixel(self, point: Point) -> Point { @origin.moved(@scale * point.x, @scale * point.y) }
 
-fn colors(tab: BrowserTab, frame: Frame, points: [Point]) -> List<TestColor> {
+pub fn colors(tab: BrowserTab, frame: Frame, points: [Point]) -> List<TestColor> {
   var found = List<TestColor>()
   for point in points {
     found.push(tab.color_at(canvas(), frame.pixel(point).x, frame.pixel(point).y))
@@ -39,7 +39,7 @@ pub fn court_at(square: Int, reach: F64, depth: F64 = 0.0) -> List<Figure> {
 
 // Throws as hard as possible, and waits for the top of the arc. The look then has four seconds
 // left.
-fn begin_look(tab: BrowserTab) {
+pub fn begin_look(tab: BrowserTab) {
   tab.set_frame_rate(4)
   tab.key_down("down")
   wait(1500ms)
@@ -114,7 +114,7 @@ test "the courtiers spread out to suit a new window once they're hidden" {
 }
 
 // Points on a courtier's two slanting sides, where the least movement changes a pixel.
-fn outline(figure: Figure) -> List<Point> {
+pub fn outline(figure: Figure) -> List<Point> {
   (across, down) = if figure.stance.place is :standing(_) {
     (20.6, -17.0)
   } else {
@@ -144,12 +144,12 @@ test "not one courtier stirs in a look, whatever is done to the board or the set
 }
 
 // The point between a courtier's eyes.
-fn bridge(figure: Figure) -> Point {
+pub fn bridge(figure: Figure) -> Point {
   if figure.stance.place is :standing(_) { return figure.foot.moved(0.0, -36.0 * figure.size) }
   figure.foot.moved(0.0, figure.size * (if figure.is_upside_down { 15.0 } else { -15.0 }))
 }
 
-fn Frame.reach(self) -> F64 { @origin.x / @scale }
+pub fn Frame.reach(self) -> F64 { @origin.x / @scale }
 
 fn Frame.box(self, middle: Point, width: F64, height: F64) -> BoundingBox {
   Point { x, y } = @pixel(middle.moved(-width / 2.0, -height / 2.0))

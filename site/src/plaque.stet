@@ -1,4 +1,5 @@
 import ./play
+import ./rules/cast { person }
 import ./rules/story
 import ./session
 
@@ -9,8 +10,16 @@ pub view Plaque() {
   <header class.twanging={@is_twanging} class.looking={session.world.game.is_look()}>
     <h1>"Under the Rice"</h1>
     <p role="status">{@caption}</p>
+    <div class="greeting" role="status"><Greeting/></div>
     if session.world.game.is_grain_offered() { <Gift/> }
   </header>
+}
+
+view Greeting() {
+  if session.world.game.is_look() and session.guests.named is some(courtier) {
+    // A new element is read out even if it has the same name as the last.
+    <strong class="name" key={session.guests.greetings}>{person(courtier).name}</strong>
+  }
 }
 
 view Gift() {

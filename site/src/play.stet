@@ -1,9 +1,13 @@
 // What the pointer, the keys and the clock do to the game, and how that sounds.
 import storage
+import ./rules/court { Courtier }
 import ./rules/hand { Hand }
 import ./rules/music { Note }
 import ./session
 import ./speaker { Speaker }
+import ./stage/camera { Camera }
+import ./stage/crowd
+import ./stage/picking
 
 // Only the pointer or the key that took hold of the board can move it or let it go.
 type Grip = pointer(id: Int, x: F64, y: F64) | key(name: Text)
@@ -44,9 +48,21 @@ pub fn take_grain() {
 }
 
 pub fn grab(event: PointerEvent) {
-  if @grip is not none or event.button != 0 { return }
+  if event.button != 0 { return }
+  meet_pressed(event)
+  if @grip is not none { return }
   @grip = :pointer(event.id, event.x, event.y)
   session.set_hand(:dragging(0, 0.0))
+}
+
+fn meet_pressed(event: PointerEvent) {
+  camera = Camera { width: event.width, height: event.height }.following(session.world)
+  point = camera.point_at(event.x, event.y)
+  if picking.pressed(crowd.figures(session.world), point, camera.scale()) is some(watcher) { meet(watcher) }
+}
+
+fn meet(watcher: Courtier) {
+  if session.meet(watcher) { sound(music.chime()) }
 }
 
 pub fn drag(event: PointerEvent) {

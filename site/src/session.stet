@@ -2,7 +2,10 @@
 // of it, so that they have to come through these functions, and past the claims in app.stet.
 import json { Json }
 import storage
+import ./rules/book { Book }
+import ./rules/court { Courtier }
 import ./rules/game { Game }
+import ./rules/guests { Guests }
 import ./rules/hand { Hand }
 import ./rules/world { Happening, Room, World }
 
@@ -17,6 +20,7 @@ pub const progress_key = "progress"
 live progress = storage.slot(progress_key, Progress {})
 
 pub var world = saved_world()
+pub var guests = Guests(Book())
 pub live square = @world.game.counted()
 
 fn saved_world() -> World { World(throws: read_save().throws) }
@@ -63,7 +67,14 @@ pub fn let_go() {
     @world.game == old @world.game
   }
 
-  _ = @world.let_go()
+  if @world.let_go() { @guests = Guests(@guests.book) }
+}
+
+// Returns whether that added them to the book.
+pub fn meet(picked: Courtier) -> Bool {
+  claim identical(@world, old @world)
+
+  @guests.meet(picked, @world.game)
 }
 
 pub fn advance(milliseconds: u16) -> Happening? {
@@ -79,5 +90,6 @@ pub fn advance(milliseconds: u16) -> Happening? {
 
 pub fn start_over() {
   @world = World()
+  @guests = Guests(@guests.book)
   write_save(Progress {})
 }

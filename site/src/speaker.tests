@@ -1,10 +1,17 @@
 import test_tabs { wait }
+import ./looks { begin_look }
+import ./meetings { press_face, watchers }
 import ./player { fling, open_game }
+import ./rules/music
 
-data Listener { sounds: Int = 0, hushes: Int = 0 }
+data Listener { sounds: Int = 0, chimes: Int = 0, hushes: Int = 0 }
 
 Listener is Speaker {
-  fn play(edit self, notes: [Note]) { @sounds += min(notes.size, 1) }
+  fn play(edit self, notes: [Note]) {
+    @sounds += min(notes.size, 1)
+    if notes == music.chime() { @chimes += 1 }
+  }
+
   fn hush(edit self) { @hushes += 1 }
 }
 
@@ -29,4 +36,15 @@ test "muting cuts the sound off, and it stays off after a reload" {
   fling(tab, 100.0)
   wait(2s)
   expect Speaker.sounds == 3
+}
+
+test "a first meeting chimes unless the page is muted, and a second never does" {
+  is_muted = each(false, true)
+  tab = open_game(square: 32)
+  if is_muted { tab.click("Mute") }
+  begin_look(tab)
+  for _ in 0..2 {
+    press_face(tab, watchers(tab, 32)[0])
+    expect Speaker.chimes == if is_muted { 0 } else { 1 }
+  }
 }

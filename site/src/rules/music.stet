@@ -45,6 +45,11 @@ fn gongs() -> List<Note> {
   [110.0, 164.0, 221.5, 279.0].map(pitch => Note { pitch, volume: 0.12, length: 4.0 })
 }
 
+pub fn chime() -> List<Note> {
+  first = Note { pitch: 1318.5, volume: 0.09, length: 0.9 }
+  [first, Note { ..first, pitch: 1760.0, delay: 0.08 }]
+}
+
 pub fn patter(square: Square) -> List<Note> {
   List.filled_by(min(2 * square - 1, 48), i => Note {
     pitch: 1800.0 + 3200.0 * scatter(i, square),

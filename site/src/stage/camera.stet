@@ -1,6 +1,6 @@
 // Fits the stage to the canvas. On the stage, x is 0 at the palace's middle, and y runs downward.
 import ../rules/world { Room, World }
-import ./geometry { mix, ramp }
+import ./geometry { Point, mix, ramp }
 
 // This much of the stage always shows. A canvas of another shape shows more around it.
 const stage_width = 960.0
@@ -55,6 +55,11 @@ pub fn Camera.reach(self) -> F64 { @width / @scale() / 2.0 }
 pub fn Camera.top(self) -> F64 { -sky_share * @spare_height() - @tilt }
 
 pub fn Camera.bottom(self) -> F64 { @top() + @height / @scale() }
+
+// The point of the stage that shows at a pixel of the canvas.
+pub fn Camera.point_at(self, x: F64, y: F64) -> Point {
+  Point(x / @scale() - @reach(), y / @scale() + @top())
+}
 
 test "the whole stage shows on any canvas" (width: u16, height: u16) {
   camera = Camera { width: F64(width) + 1.0, height: F64(height) + 1.0 }

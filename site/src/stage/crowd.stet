@@ -24,6 +24,12 @@ pub data Figure {
   hop: F64 = 0.0,
 }
 
+// The point between the eyes.
+pub fn Figure.face(self) -> Point {
+  up = if @stance.place is :standing(_) { 36.0 } else if @is_upside_down { -15.0 } else { 15.0 }
+  @foot.moved(0.0, -up * @size)
+}
+
 // How many times its usual size the giant is.
 pub fn giant_size(room: Room) -> F64 {
   if room.depth < least_depth { 1.0 } else { mix(1.0, 1.5, ramp(room.depth, 0.0, 700.0)) }

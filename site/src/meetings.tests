@@ -1,0 +1,76 @@
+// Meeting the courtiers, on the page.
+import test_tabs { BrowserTab, css, wait }
+import ./looks { begin_look, bridge, court_at, frame_of }
+import ./player { canvas, open_game, total }
+import ./stage/crowd { Figure }
+
+with test_tabs
+
+// Those who are watching in the look from this square, from left to right.
+pub fn watchers(tab: BrowserTab, square: Int) -> List<Figure> {
+  frame = frame_of(tab)
+  court = court_at(square, frame.reach(), depth: frame.depth)
+  court.filter(it => it.stance.is_watching).sorted_by(it => it.foot.x)
+}
+
+// Presses `right` pixels from the middle of a face.
+pub fn press_face(tab: BrowserTab, figure: Figure, right: F64 = 0.0) {
+  face = frame_of(tab).pixel(bridge(figure))
+  tab.point_at(canvas(), face.x + right, face.y)
+  tab.pointer_down()
+  tab.pointer_up()
+}
+
+pub fn name_shown(tab: BrowserTab) -> Text { tab.texts(css("[role=status] .name")).join("") }
+
+test "a press on a watcher names them at once, and the look lasts as long as ever" {
+  set_time_limit(120s)
+  is_pressed = each(true, false)
+  tab = open_game(square: 32)
+  begin_look(tab)
+  if is_pressed { press_face(tab, watchers(tab, 32)[0]) }
+  expect name_shown(tab) == if is_pressed { "Bashir" } else { "" }
+  expect total(tab) == "8,589,934,591"
+  wait(4500ms)
+  expect tab.is_visible("One of them is looking at you.")
+  wait(250ms)
+  expect not tab.is_visible("One of them is looking at you.") and total(tab) == "8,589,934,591"
+}
+
+test "a press on someone who isn't watching meets nobody, and nor does one as the rice falls" {
+  set_time_limit(120s)
+  tab = open_game(square: 32)
+  begin_look(tab)
+  watcher = watchers(tab, 32)[0]
+  others = court_at(32, 480.0).sorted_by(it => (it.foot.distance_to(watcher.foot) - 100.0).abs())
+  press_face(tab, others[0])
+  expect name_shown(tab) == ""
+  wait(4250ms)
+  press_face(tab, watcher)
+  expect name_shown(tab) == "" and tab.is_visible("One of them is looking at you.")
+}
+
+test "on a phone, a press 20 pixels from a face meets them, and one 60 pixels away doesn't" {
+  tab = open_game(square: 32)
+  tab.resize(390, 800)
+  begin_look(tab)
+  press_face(tab, watchers(tab, 32)[0], right: 60.0)
+  expect name_shown(tab) == ""
+  press_face(tab, watchers(tab, 32)[0], right: 20.0)
+  expect name_shown(tab) == "Bashir"
+}
+
+test "a touch that meets someone can go on to be the next pull" {
+  set_time_limit(120s)
+  tab = open_game(square: 32)
+  tab.resize(390, 800)
+  begin_look(tab)
+  face = frame_of(tab).pixel(bridge(watchers(tab, 32)[0]))
+  tab.finger_down(canvas(), face.x, face.y)
+  expect name_shown(tab) == "Bashir"
+  tab.finger_move(canvas(), face.x, face.y + 100.0)
+  wait(5s)
+  tab.finger_up()
+  wait(1s)
+  expect total(tab) == "17,179,869,183" and name_shown(tab) == ""
+}

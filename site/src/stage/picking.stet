@@ -1,0 +1,37 @@
+// Which watcher the player means.
+import ../rules/court { Courtier }
+import ./crowd { Figure, courtier_height, courtier_width }
+import ./geometry { Point }
+
+// A press may miss a face by this many of the screen's pixels.
+const near_miss = 24.0
+
+const face_radius = 14.0
+
+// The watcher who shows at `point`, or else the one whose face is nearest, if that's near enough.
+// The crowd runs from back to front, and `scale` is how many pixels make one of the stage's units.
+pub fn pressed(crowd: [Figure], point: Point, scale: F64) -> Courtier? {
+  if crowd.last_where(it => covers(it, point)) is some(front) and front.stance.is_watching {
+    return front.stance.courtier
+  }
+
+  nearest = try crowd.filter(it => it.stance.is_watching).min_by(it => gap(it, point))
+  if gap(nearest, point) * scale <= near_miss { nearest.stance.courtier } else { none }
+}
+
+fn gap(figure: Figure, point: Point) -> F64 {
+  figure.face().distance_to(point) - face_radius * figure.size
+}
+
+fn covers(figure: Figure, point: Point) -> Bool {
+  across = (point.x - figure.foot.x).abs() / figure.size
+  up = (figure.foot.y - point.y) / (if figure.is_upside_down { -figure.size } else { figure.size })
+  if figure.stance.place is :stacked(_) { return is_in_robe(across, up) }
+
+  // One who's standing has a narrower robe, with legs below it and a hat above.
+  is_in_robe(across / 0.86, up - 7.0) or (across <= 11.0 and 0.0 <= up <= 68.0)
+}
+
+fn is_in_robe(across: F64, up: F64) -> Bool {
+  up >= 0.0 and across <= courtier_width / 2.0 * (1.0 - up / courtier_height)
+}
