@@ -55,9 +55,15 @@ main > header p {
   line-height: 1.35;
 }
 
-.greeting { color: var(--turquoise) }
+.greeting {
+  color: var(--turquoise);
+  font-size: 0.875rem;
+  line-height: 1.35;
+}
 
-/* In a look, a name goes beside the title, so that the plaque gets no taller. */
+.buried .greeting:not(:empty) { margin-top: 6px }
+
+/* In a look, a name or a hint goes beside the title, so that the plaque gets no taller. */
 main > header.looking {
   display: grid;
   grid-template-columns: auto 1fr;
@@ -65,9 +71,10 @@ main > header.looking {
   column-gap: 12px;
 }
 
-.looking > :is(p, .gift) { grid-column: 1 / -1 }
+.looking > p, .looking .gift { grid-column: 1 / -1 }
 .looking .greeting { grid-area: 1 / 2; justify-self: end }
 .greeting .name { font: 700 1.15rem / 1 var(--font-heading) }
+.greeting .hint { display: block; color: inherit; font-size: 0.8rem; line-height: 1.1 }
 
 .gift {
   margin-top: 10px;
@@ -165,19 +172,29 @@ main > footer {
   }
 }
 
-/* A short window has room for only one line above them, so the title is left to screen readers. */
+/* A narrow window has no room for both, so there the hint stands in for the title. */
+@media (max-width: 560px) {
+  .looking:has(.hint) h1 { position: absolute; opacity: 0 }
+  .looking .greeting:has(.hint) { grid-area: 2 / span 2; justify-self: start }
+}
+
+/* A short window has room for only two lines above them, so the title is left to screen readers. */
 @media (max-height: 500px) {
   main > header.looking {
     left: 0;
-    display: flex;
+    grid-template-columns: 1fr auto;
     align-items: center;
-    gap: 12px;
     max-width: 100%;
-    padding: 6px 10px;
+    padding: 3px 10px;
   }
 
+  /* Over the buried palace, a narrow plaque with a greeting would run into the footer. */
+  main > header.buried { min-width: min(26rem, 100%) }
+
   .looking h1 { position: absolute; opacity: 0 }
-  .looking .gift { flex: none; margin-top: 0 }
+  .looking > p { grid-area: 1 / 1 }
+  .looking .gift { grid-area: 1 / 2; margin-top: 0 }
+  .looking .greeting { grid-area: 2 / span 2; justify-self: start }
 }
 
 /* On a phone the count has a line to itself, since it grows to twenty digits. */

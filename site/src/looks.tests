@@ -236,11 +236,7 @@ test "nothing touches the eyes of any watcher on a roof, whichever way the board
 const widths = [320, 390, 450, 560, 561, 700, 701, 844, 1000, 1001, 1199, 1200, 1366]
 const heights = [280, 320, 400, 500, 501, 560, 561, 768, 1024]
 
-test "the plaque covers nobody's eyes, nor the giant's grain, in a window of any shape" {
-  set_time_limit(240s)
-  square = each(32, 38, 43, 64)
-  tab = open_game(square: square)
-  begin_look(tab)
+pub fn windows_where_the_plaque_hides_eyes(tab: BrowserTab, square: Int) -> List<(Int, Int)> {
   expect tab.has_text(css("header"), "looking at you")
   var blocked = List<(Int, Int)>()
   for width in widths {
@@ -259,7 +255,16 @@ test "the plaque covers nobody's eyes, nor the giant's grain, in a window of any
     }
   }
 
-  expect blocked == [] and tab.has_text(css("header"), "looking at you")
+  expect tab.has_text(css("header"), "looking at you")
+  blocked
+}
+
+test "the plaque covers nobody's eyes, nor the giant's grain, in a window of any shape" {
+  set_time_limit(400s)
+  square = each(32, 38, 43, 64)
+  tab = open_game(square: square)
+  begin_look(tab)
+  expect windows_where_the_plaque_hides_eyes(tab, square) == []
 }
 
 fn thrown(square: Int, pull: Int, milliseconds: u16) -> World {

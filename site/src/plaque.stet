@@ -4,10 +4,10 @@ import ./rules/story
 import ./session
 
 pub view Plaque() {
-  live caption = story.caption(session.world.game)
+  live caption = story.caption(session.world.game, session.guests.began_with_everyone)
   live is_twanging = session.world.game.flight is not none and not session.world.game.is_buried()
 
-  <header class.twanging={@is_twanging} class.looking={session.world.game.is_look()}>
+  <header class.twanging={@is_twanging} class.looking={session.world.game.is_look()} class.buried={session.world.game.is_hidden()}>
     <h1>"Under the Rice"</h1>
     <p role="status">{@caption}</p>
     <div class="greeting" role="status"><Greeting/></div>
@@ -19,6 +19,20 @@ view Greeting() {
   if session.world.game.is_look() and session.guests.named is some(courtier) {
     // A new element is read out even if it has the same name as the last.
     <strong class="name" key={session.guests.greetings}>{person(courtier).name}</strong>
+  } else if session.guests.newcomers.last() is some(newcomer) {
+    <strong>"{person(newcomer).name}, {person(newcomer).office}."</strong>
+    " {person(newcomer).line}"
+  } else if session.guests.book.is_empty() {
+    <Hint/>
+  }
+}
+
+// In a look, the plaque has room for only a few words.
+view Hint() {
+  if session.world.game.is_look() {
+    <small class="hint">"Press to meet them, or use ← → and Enter."</small>
+  } else if session.world.game.is_buried() {
+    "While the rice is up, press anyone who's looking at you to meet them. Or use ← → and Enter."
   }
 }
 

@@ -3,7 +3,8 @@ import ./court { staring, watcher_count }
 import ./game { Game }
 import ./grains { Square }
 
-pub fn caption(game: Game) -> Text {
+// `knows_you` is whether everyone had been met when the rice was thrown.
+pub fn caption(game: Game, knows_you: Bool) -> Text {
   // In every look until the board is full, it gives the number who are staring.
   claim if game.flight is not none and 32 <= game.filled() < 64 {
     if staring(game.round()) == 1 {
@@ -13,8 +14,10 @@ pub fn caption(game: Game) -> Text {
     }
   }
 
+  claim (result == "It is looking at you. It knows you.") == (knows_you and game.flight is not none and game.filled() == 64)
+
   proof court.the_count_is_of_those_who_stare(game.round())
-  if game.is_look() { return what_you_see(game) }
+  if game.is_look() { return what_you_see(game, knows_you) }
   if game.is_grain_offered() {
     return "They kept one grain back. It's for your first square."
   }
@@ -29,7 +32,8 @@ pub proof fn the_number_grows_with_each_look(look: Game, next: Game) {
   court.more_stare_in_each_round(look.round(), next.round())
 }
 
-fn what_you_see(game: Game) -> Text {
+fn what_you_see(game: Game, knows_you: Bool) -> Text {
+  if game.is_giant_awake() and knows_you { return "It is looking at you. It knows you." }
   if game.is_giant_awake() { return "It is looking at you. It has something for you." }
   match watcher_count(game.round()) {
     1 => "One of them is looking at you."
