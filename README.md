@@ -22,7 +22,7 @@ It's written in Stet, whose pages are experimental. It needs Node 22.15 or later
 
 ## The guest book
 
-- Its button shows once the palace is buried, or anyone has been met. Opening it drops any pull. While it's open nothing pulls the board or meets anyone, and a flight goes on.
+- Its button shows once the palace is buried, or anyone has been met. Those met are listed first. Opening it drops any pull. While it's open nothing pulls the board or meets anyone, and a flight goes on.
 - Each meeting is saved at once, apart from the rice. An old save has an empty book, and a damaged book costs no rice.
 - Tabs share the book, and each shows the others' meetings as they happen.
 - "Take the grain" keeps the book, and "Start over" erases it. **A tab that's still open then empties its book too,** and never brings the old one back. It keeps its own rice, and saves that again at its next throw.

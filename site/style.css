@@ -20,7 +20,7 @@ main {
   color: var(--rice);
 }
 
-canvas {
+main > canvas {
   width: 100%;
   height: 100%;
   cursor: grab;
@@ -123,7 +123,75 @@ main > footer {
   font-size: min(2.4rem, 3.2vw);
 }
 
-.controls { display: flex }
+.controls { display: flex; align-items: center }
+
+.book-button { border: 1px solid #0d7f86; font-variant-numeric: tabular-nums }
+
+.book[open] {
+  display: flex;
+  flex-direction: column;
+  gap: 0;
+  width: min(62rem, 100% - 16px);
+  max-width: none;
+  max-height: calc(100dvh - 32px);
+  padding: 0;
+  overflow: hidden;
+  border: 2px solid var(--yellow);
+  background: var(--ink);
+  color: var(--rice);
+}
+
+.book-top {
+  display: flex;
+  align-items: center;
+  justify-content: space-between;
+  margin: 0;
+  padding: 10px 8px 10px 16px;
+  border-bottom: 5px solid var(--coral);
+}
+
+.book :is(h2, h3) { margin: 0; color: var(--yellow) }
+
+.book ol {
+  display: grid;
+  grid-template-columns: repeat(auto-fill, minmax(min(16rem, 100%), 1fr));
+  gap: 16px;
+  margin: 0;
+  padding: 16px;
+  overflow-y: auto;
+  outline-offset: -2px;
+}
+
+.book li {
+  display: grid;
+  grid-template-columns: 64px 1fr;
+  align-items: center;
+  gap: 12px;
+  margin: 0;
+  font-size: 0.95rem;
+  line-height: 1.3;
+}
+
+.book canvas { width: 64px; background: var(--rice) }
+.office { color: var(--turquoise) }
+
+.silhouette {
+  height: 64px;
+  background: #1d4f5c;
+  clip-path: polygon(50% 10%, 90% 90%, 10% 90%);
+}
+
+/* Beside a count of twenty digits, the book's button has to fold into two lines. */
+@media (max-width: 900px) {
+  .book-button {
+    width: 4em;
+    padding: 0;
+    font-size: 0.75rem;
+    line-height: 1.2;
+    white-space: normal;
+    text-wrap: balance;
+  }
+}
 
 /* An upright screen has sky to spare, so the plaque runs across it. */
 @media (max-aspect-ratio: 4 / 5) {
@@ -201,8 +269,8 @@ main > footer {
 @media (max-width: 560px) {
   main > footer {
     flex-wrap: wrap;
-    row-gap: 6px;
-    padding-block: 8px 12px;
+    gap: 6px 8px;
+    padding: 8px 12px 12px;
   }
 
   .tally { display: contents }

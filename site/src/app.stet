@@ -2,6 +2,7 @@ import widgets/dialog
 import widgets/tooltips
 import ./controls { Controls }
 import ./courtyard { Courtyard }
+import ./guest_book { GuestBook }
 import ./plaque { Plaque }
 import ./play
 import ./rules/game { Game }
@@ -41,6 +42,7 @@ view Page() {
       <Tally square={session.square}/>
       <Controls/>
     </footer>
+    if play.is_book_open { <GuestBook/> }
     <dialog.ConfirmDialog/>
     <tooltips.Tooltips/>
   </main>

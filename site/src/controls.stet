@@ -1,6 +1,7 @@
 import icons { Icon }
 import widgets/dialog
 import ./play
+import ./rules/court { courtier_count }
 import ./session
 
 pub view Controls() {
@@ -8,6 +9,11 @@ pub view Controls() {
 
   // A click mustn't leave the focus on a button, or the space bar would press that again.
   <div class="controls" on.mousedown={event.prevent_default()}>
+    if session.world.game.is_buried() or not session.guests.book.is_empty() {
+      <button class="ghost book-button" aria-haspopup="dialog" data-tip="Guest book" on.keydown={play.keep_space_for_button(event)} on.click={play.open_book()}>
+        "Met {session.guests.book.count()} of {courtier_count}"
+      </button>
+    }
     <button
       class="ghost icon"
       aria-label={@sound_label}

@@ -17,6 +17,9 @@ pub live is_muted = @muted.value
 
 var grip: Grip? = none
 
+// The book is a modal dialog, so no press or key reaches the game while it's open.
+pub var is_book_open = false
+
 pub fn advance(milliseconds: u16) {
   happening = session.advance(milliseconds) else return
   match happening {
@@ -46,6 +49,13 @@ pub fn start_over() {
 pub fn take_grain() {
   if session.world.game.is_grain_offered() { start_over() }
 }
+
+pub fn open_book() {
+  lose_grip()
+  @is_book_open = true
+}
+
+pub fn close_book() { @is_book_open = false }
 
 pub fn grab(event: PointerEvent) {
   if event.button != 0 { return }

@@ -1,7 +1,7 @@
 // The steps that the page tests share.
 import test_tabs { BrowserTab, css, open_blank_tab, wait }
 
-pub fn canvas() -> Text { css("canvas") }
+pub fn canvas() -> Text { css("main > canvas") }
 
 pub fn store_game(tab: BrowserTab, square: Int) {
   tab.store(:local, "progress", "\{\"throws\":{square - 1}}")
@@ -31,6 +31,9 @@ pub fn fling(tab: BrowserTab, pixels: F64) {
 }
 
 pub fn total(tab: BrowserTab) -> Text { tab.texts(css("#total")).join("") }
+
+// This is empty if there's no such button.
+pub fn book_button(tab: BrowserTab) -> Text { tab.texts(css(".book-button")).join("") }
 
 // The color at a point on the stage, as it shows when the camera is level.
 pub fn color(tab: BrowserTab, x: F64, y: F64) -> Int {

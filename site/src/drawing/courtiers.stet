@@ -1,3 +1,4 @@
+import browser
 import math { pi }
 import ../rules/court { Courtier, first_head_part }
 import ../stage/crowd { Figure, courtier_height, courtier_width }
@@ -11,6 +12,16 @@ pub fn draw(pen: Pen, figure: Figure) {
   pen.placed(figure.foot, 0.0, figure.size, () => match figure.stance.place {
     :standing(_) => draw_standing(pen, figure)
     :stacked(part) => draw_stacked(pen, figure, is_in_head: part >= first_head_part)
+  })
+}
+
+// Fills a square canvas.
+pub fn draw_portrait(context: CanvasRenderingContext2D, courtier: Courtier) {
+  (pen, side) = (Pen(context, 0.0), F64(context.canvas.width))
+  pen.placed(Point(side / 2.0, side), 0.0, side / 66.0, () => {
+    draw_body(pen, courtier, kick: 0.0)
+    draw_hat(pen, courtier)
+    draw_stare(pen, Point(0.0, -29.0))
   })
 }
 

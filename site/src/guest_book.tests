@@ -1,0 +1,77 @@
+import test_tabs { BrowserTab, css, wait }
+import ./looks { begin_look }
+import ./meetings { press_face, watchers }
+import ./player { book_button, open_game, pull, total }
+
+with test_tabs
+
+fn open_book_after_one_meeting() -> BrowserTab {
+  tab = open_game(square: 32)
+  begin_look(tab)
+  for _ in 0..2 { press_face(tab, watchers(tab, 32)[0]) }
+  tab.click("Met 1 of 64")
+  tab
+}
+
+test "the book's button comes with the burial" {
+  tab = open_game(square: 31)
+  expect book_button(tab) == ""
+  tab.press("space")
+  wait(2s)
+  expect book_button(tab) == "Met 0 of 64"
+}
+
+test "the book has a portrait and words for someone met, and gives nobody else away" {
+  tab = open_book_after_one_meeting()
+  var places = List<Text>.filled(64, "Not yet met")
+  places[0] = "Bashir Striker of the Gong Put it down for one minute."
+  expect tab.texts(css(".book li")) == places and tab.count(css(".silhouette")) == 63
+  expect tab.color_at(css(".book canvas"), 32.0, 40.0).a == 255
+}
+
+test "a flight goes on behind the book" {
+  set_time_limit(120s)
+  tab = open_book_after_one_meeting()
+  wait(5s)
+  tab.click("Close")
+  expect tab.is_visible("The harder you pull, the longer you get to look.")
+}
+
+test "the book fits on a phone, either way up" {
+  tab = open_book_after_one_meeting()
+  for (width, height) in [(320, 560), (568, 320)] {
+    tab.resize(width, height)
+    book = tab.bounding_box(css(".book"))
+    expect book.x >= 0.0 and book.x + book.width <= F64(width)
+    expect book.y >= 0.0 and book.y + book.height <= F64(height)
+    expect not tab.overflows_horizontally(css(".book ol"))
+  }
+}
+
+test "opening the book drops a pull, and nothing throws until Escape has closed it" {
+  set_time_limit(120s)
+  tab = open_game(square: 40)
+  tab.key_down("down")
+  wait(300ms)
+  tab.click("Met 0 of 64")
+  expect tab.count(css("canvas.held")) == 0
+  tab.key_up("down")
+  tab.press("space")
+  wait(1s)
+  expect tab.is_visible(css(".book"))
+  tab.press("escape")
+  wait(1s)
+  expect total(tab) == "1,099,511,627,775" and not tab.is_visible(css(".book"))
+  tab.press("space")
+  wait(1s)
+  expect total(tab) == "2,199,023,255,551"
+}
+
+test "opening the book by keyboard drops a drag" {
+  tab = open_game(square: 40)
+  pull(tab, 100.0)
+  tab.press_in("Met 0 of 64", each("enter", "space"))
+  tab.pointer_up()
+  wait(1s)
+  expect total(tab) == "1,099,511,627,775" and tab.is_visible(css(".book"))
+}
