@@ -28,7 +28,12 @@ claim before session.write_save(_) { World.advance returned some(_) or World.new
 
 claim never uses session.write_save except [session.start_over, session.save]
 claim never uses session.save except [session.advance]
-claim never uses Storage.set except [session.write_save, play.toggle_sound]
+claim never uses Storage.set except [session.write_save, session.write_book, play.toggle_sound]
+
+// The book is erased only on a yes. Otherwise it's saved only with all who were in it before.
+claim before session.erase_book() { dialog.confirm returned true }
+claim never uses session.erase_book except [controls.ask_to_start_over]
+claim never uses session.write_book except [session.erase_book, session.meet, session.share_book]
 
 // Only lifting a key or a pointer throws the rice, and only the canvas's frames move it.
 claim never uses World.let_go except [play.lift_key, play.lift_pointer]

@@ -27,7 +27,7 @@ pub view Controls() {
       class="ghost icon"
       aria-label="Start over"
       data-tip="Start over"
-      disabled={session.square == 1}
+      disabled={session.square == 1 and session.guests.book.is_empty()}
       on.keydown={play.keep_space_for_button(event)}
       on.click={ask_to_start_over()}
     >
@@ -42,9 +42,11 @@ action ask_to_start_over() {
   play.lose_grip()
   is_sure = await dialog.confirm(
     "Sweep away all the rice?",
-    detail: "You'll begin again with one grain.",
+    detail: "This erases the guest book too. You'll begin again with one grain.",
     accept: "Sweep it away",
     is_destructive: true,
   )
-  if is_sure { play.start_over() }
+  if not is_sure { return }
+  play.start_over()
+  session.erase_book()
 }

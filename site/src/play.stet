@@ -33,8 +33,8 @@ fn sound(notes: [Note]) {
 }
 
 pub fn toggle_sound() {
-  // app.stet lets this use the storage, but not to touch the game's save.
-  claim before Storage.set(_, key, _) { key != session.progress_key }
+  // app.stet lets this use the storage, but not to touch the game's save or the book's.
+  claim before Storage.set(_, key, _) { key != session.progress_key and key != session.book_key }
 
   @muted.set(not @is_muted)
   Speaker.hush()

@@ -7,11 +7,17 @@ pub fn store_game(tab: BrowserTab, square: Int) {
   tab.store(:local, "progress", "\{\"throws\":{square - 1}}")
 }
 
+pub fn book_of(met: [Int], edition: Int = 0) -> Text {
+  numbers = met.map(it => "{it}").join(",")
+  "\{\"met\":[{numbers}],\"edition\":{edition}}"
+}
+
 // In this window the canvas is 960 by 860, so a pixel is one of the stage's units.
-pub fn open_game(square: Int = 1) -> BrowserTab {
+pub fn open_game(square: Int = 1, met: [Int] = []) -> BrowserTab {
   tab = open_blank_tab()
   tab.resize(960, 956)
   store_game(tab, square)
+  if not met.is_empty() { tab.store(:local, "book", book_of(met)) }
   tab.visit("/")
   tab.set_frame_rate(10)
   wait(200ms)

@@ -1,8 +1,8 @@
-// The game that's being played, and its save. Only this file can change either. Keep handlers out
-// of it, so that they have to come through these functions, and past the claims in app.stet.
+// The game that's being played, the guest book, and their saves. Only this file can change them.
+// Keep handlers out of it, so that they have to come through these functions, and past the claims in app.stet.
 import json { Json }
 import storage
-import ./rules/book { Book }
+import ./rules/book { Book, Edition }
 import ./rules/court { Courtier }
 import ./rules/game { Game }
 import ./rules/guests { Guests }
@@ -15,12 +15,18 @@ const most_throws = 1_000_000_000
 data Progress { throws: Int = 0 } where 0 <= throws <= most_throws
 Progress is Json
 
+// The book has a save of its own, so that damage to it costs no rice.
+data SavedBook { met: List<Int> = [], edition: Edition = 0 }
+SavedBook is Json
+
 pub const progress_key = "progress"
+pub const book_key = "book"
 
 live progress = storage.slot(progress_key, Progress {})
+live saved_book = storage.slot(book_key, SavedBook {}, on.outside_change: share_book())
 
 pub var world = saved_world()
-pub var guests = Guests(Book())
+pub var guests = Guests(read_book())
 pub live square = @world.game.counted()
 
 fn saved_world() -> World { World(throws: read_save().throws) }
@@ -46,6 +52,21 @@ fn save() {
   write_save(Progress { throws: min(throws, most_throws) })
 }
 
+fn read_book() -> Book {
+  text = Storage.get(:local, book_key) else return Book()
+  saved = json.try_decode<SavedBook>(text) else return Book()
+  Book.listing(saved.met, edition: saved.edition)
+}
+
+fn write_book(book: Book) { @saved_book.set(SavedBook { met: book.numbers(), edition: book.edition }) }
+
+// Gives this tab whoever is in the save, and the save whoever is in this tab.
+fn share_book() {
+  saved = read_book()
+  @guests.catch_up(saved)
+  if @guests.book != saved { write_book(@guests.book) }
+}
+
 pub fn set_hand(hand: Hand) {
   claim @world.game == old @world.game and identical(@world.hand, hand)
 
@@ -67,14 +88,20 @@ pub fn let_go() {
     @world.game == old @world.game
   }
 
-  if @world.let_go() { @guests = Guests(@guests.book) }
+  if not @world.let_go() { return }
+  share_book()
+  @guests = Guests(@guests.book)
 }
 
 // Returns whether that added them to the book.
 pub fn meet(picked: Courtier) -> Bool {
   claim identical(@world, old @world)
 
-  @guests.meet(picked, @world.game)
+  // Catching up afterward could lose the newcomer, if this tab hadn't heard of an erasure.
+  @guests.catch_up(read_book())
+  is_new = @guests.meet(picked, @world.game)
+  if is_new { write_book(@guests.book) }
+  is_new
 }
 
 pub fn advance(milliseconds: u16) -> Happening? {
@@ -92,4 +119,9 @@ pub fn start_over() {
   @world = World()
   @guests = Guests(@guests.book)
   write_save(Progress {})
+}
+
+pub fn erase_book() {
+  @guests = Guests(@guests.book.merged(read_book()).erased())
+  write_book(@guests.book)
 }

@@ -8,7 +8,7 @@ fn saved(tab: BrowserTab) -> Text? { tab.stored(:local, "progress") }
 
 fn save_of(throws: Int) -> Text { "\{\"throws\":{throws}}" }
 
-fn open_second_tab() -> BrowserTab {
+pub fn open_second_tab() -> BrowserTab {
   tab = open_tab("/")
   tab.set_frame_rate(10)
   wait(200ms)

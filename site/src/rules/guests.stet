@@ -54,6 +54,18 @@ pub fn Guests.meet(edit self, picked: Courtier, game: Game) -> Bool {
   true
 }
 
+// Takes in what other tabs have done to the book.
+pub fn Guests.catch_up(edit self, saved: Book) {
+  claim @book == (old @book).merged(saved)
+  claim @began_with_everyone == (old @began_with_everyone and saved.edition <= old @book.edition)
+
+  if saved.edition > @book.edition {
+    self = Guests { book: saved, began_with_everyone: false }
+  } else {
+    @book = @book.merged(saved)
+  }
+}
+
 pub fn Guests.honor(self, courtier: Courtier) -> Honor {
   if not @book.has(courtier) { return :stranger }
   if @newcomers.has(courtier) { :glow } else { :garland }
