@@ -10,7 +10,13 @@ pub view Controls() {
   // A click mustn't leave the focus on a button, or the space bar would press that again.
   <div class="controls" on.mousedown={event.prevent_default()}>
     if session.world.game.is_buried() or not session.guests.book.is_empty() {
-      <button class="ghost book-button" aria-haspopup="dialog" data-tip="Guest book" on.keydown={play.keep_space_for_button(event)} on.click={play.open_book()}>
+      <button
+        class="ghost book-button"
+        aria-haspopup="dialog"
+        data-tip="Guest book"
+        on.keydown={play.keep_space_for_button(event)}
+        on.click={play.open_book()}
+      >
         "Met {session.guests.book.count()} of {courtier_count}"
       </button>
     }

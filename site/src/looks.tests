@@ -22,7 +22,9 @@ pub fn frame_of(tab: BrowserTab, reach: F64 = 480.0, height: F64 = 860.0, sky: F
   Frame { scale, origin: Point(box.width / 2.0, sky * spare * scale), depth: (1.0 - sky) * spare }
 }
 
-pub fn Frame.pixel(self, point: Point) -> Point { @origin.moved(@scale * point.x, @scale * point.y) }
+pub fn Frame.pixel(self, point: Point) -> Point {
+  @origin.moved(@scale * point.x, @scale * point.y)
+}
 
 pub fn colors(tab: BrowserTab, frame: Frame, points: [Point]) -> List<TestColor> {
   var found = List<TestColor>()
@@ -114,7 +116,7 @@ test "the courtiers spread out to suit a new window once they're hidden" {
 }
 
 // Points on a courtier's two slanting sides, where the least movement changes a pixel.
-pub fn outline(figure: Figure) -> List<Point> {
+fn outline(figure: Figure) -> List<Point> {
   (across, down) = if figure.stance.place is :standing(_) {
     (20.6, -17.0)
   } else {
@@ -124,15 +126,18 @@ pub fn outline(figure: Figure) -> List<Point> {
   [figure.foot.moved(-across, down), figure.foot.moved(across, down)]
 }
 
+// The board's cords swing behind the far ends of the roofs, so only one side counts there.
+pub fn outlines(court: [Figure]) -> List<Point> {
+  court.flat_map(outline).filter(it => it.y > 330.0 or it.x.abs() < 385.0)
+}
+
 test "not one courtier stirs in a look, whatever is done to the board or the settings" {
   set_time_limit(120s)
   square = each(32, 43, 54, 64)
   tab = open_game(square: square)
   tab.resize(1200, 956)
   begin_look(tab)
-
-  // The board's cords swing behind the far ends of the roofs, so only one side counts there.
-  edges = court_at(square, 600.0).flat_map(outline).filter(it => it.y > 330.0 or it.x.abs() < 385.0)
+  edges = outlines(court_at(square, 600.0))
   first_sight = colors(tab, frame_of(tab), edges)
   tab.key_down("down")
   wait(1500ms)
@@ -190,7 +195,7 @@ test "every watcher shows in every look, on other screens and with the board pul
 }
 
 // Whether there's an unbroken ring of white around each pupil.
-fn has_clear_eyes(tab: BrowserTab, figure: Figure) -> Bool {
+pub fn has_clear_eyes(tab: BrowserTab, figure: Figure) -> Bool {
   angles = List.filled_by(16, i => tau * F64(i) / 16.0)
   whites = [-7.3, 7.3].flat_map(
     side => angles.map(it => bridge(figure).moved(side + 5.0 * it.cos(), 5.0 * it.sin()))

@@ -7,7 +7,11 @@ pub view Plaque() {
   live caption = story.caption(session.world.game, session.guests.began_with_everyone)
   live is_twanging = session.world.game.flight is not none and not session.world.game.is_buried()
 
-  <header class.twanging={@is_twanging} class.looking={session.world.game.is_look()} class.buried={session.world.game.is_hidden()}>
+  <header
+    class.twanging={@is_twanging}
+    class.looking={session.world.game.is_look()}
+    class.buried={session.world.game.is_hidden()}
+  >
     <h1>"Under the Rice"</h1>
     <p role="status">{@caption}</p>
     <div class="greeting" role="status"><Greeting/></div>

@@ -68,7 +68,9 @@ pub fn grab(event: PointerEvent) {
 fn meet_pressed(event: PointerEvent) {
   camera = Camera { width: event.width, height: event.height }.following(session.world)
   point = camera.point_at(event.x, event.y)
-  if picking.pressed(crowd.figures(session.world), point, camera.scale()) is some(watcher) { meet(watcher) }
+  if picking.pressed(crowd.figures(session.world), point, camera.scale()) is some(watcher) {
+    meet(watcher)
+  }
 }
 
 fn meet(watcher: Courtier) {

@@ -1,5 +1,6 @@
 // The game that's being played, the guest book, and their saves. Only this file can change them.
-// Keep handlers out of it, so that they have to come through these functions, and past the claims in app.stet.
+// Keep handlers out of it, so that they have to come through these functions, and past the claims
+// in app.stet.
 import json { Json }
 import storage
 import ./rules/book { Book, Edition }
@@ -58,7 +59,9 @@ fn read_book() -> Book {
   Book.listing(saved.met, edition: saved.edition)
 }
 
-fn write_book(book: Book) { @saved_book.set(SavedBook { met: book.numbers(), edition: book.edition }) }
+fn write_book(book: Book) {
+  @saved_book.set(SavedBook { met: book.numbers(), edition: book.edition })
+}
 
 // Gives this tab whoever is in the save, and the save whoever is in this tab.
 fn share_book() {

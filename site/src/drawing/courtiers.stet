@@ -1,25 +1,35 @@
 import browser
 import math { pi }
 import ../rules/court { Courtier, first_head_part }
+import ../rules/guests { Honor }
 import ../stage/crowd { Figure, courtier_height, courtier_width }
 import ../stage/geometry { Point, both_sides, origin, scatter }
+import ./garlands
 import ./paint { Paint }
 import ./pen { Pen }
 
 const leg_length = 7.0
 
-pub fn draw(pen: Pen, figure: Figure) {
+pub fn draw(pen: Pen, figure: Figure, honor: Honor) {
   pen.placed(figure.foot, 0.0, figure.size, () => match figure.stance.place {
-    :standing(_) => draw_standing(pen, figure)
-    :stacked(part) => draw_stacked(pen, figure, is_in_head: part >= first_head_part)
+    :standing(_) => draw_standing(pen, figure, honor)
+    :stacked(part) => draw_stacked(pen, figure, honor, is_in_head: part >= first_head_part)
   })
+}
+
+// This goes behind the whole crowd, so that it tints nobody else.
+pub fn draw_halo(pen: Pen, figure: Figure) {
+  middle = figure.face().toward(figure.foot, 0.2)
+  for radius in [38.0, 50.0] {
+    pen.faded(0.25, () => pen.disc(:radiance, middle, radius * figure.size))
+  }
 }
 
 // Fills a square canvas.
 pub fn draw_portrait(context: CanvasRenderingContext2D, courtier: Courtier) {
   (pen, side) = (Pen(context, 0.0), F64(context.canvas.width))
   pen.placed(Point(side / 2.0, side), 0.0, side / 66.0, () => {
-    draw_body(pen, courtier, kick: 0.0)
+    draw_body(pen, courtier, :garland, kick: 0.0)
     draw_hat(pen, courtier)
     draw_stare(pen, Point(0.0, -29.0))
   })
@@ -30,12 +40,12 @@ fn robe(courtier: Courtier) -> (Paint, Paint) {
   if scatter(courtier, 5) < 0.5 { (:coral, :dark_coral) } else { (:turquoise, :dark_turquoise) }
 }
 
-fn draw_standing(pen: Pen, figure: Figure) {
+fn draw_standing(pen: Pen, figure: Figure, honor: Honor) {
   pen.faded(0.16, () => pen.oval(:ink, origin, 24.0 - 0.25 * figure.hop, 3.5))
   inward = -figure.foot.x.sign()
   tilt = inward * figure.hop / 220.0
   pen.placed(Point(0.0, -leg_length - figure.hop), tilt, 1.0, () => {
-    draw_body(pen, figure.stance.courtier, kick: figure.hop / 5.0)
+    draw_body(pen, figure.stance.courtier, honor, kick: figure.hop / 5.0)
     draw_hat(pen, figure.stance.courtier)
     if figure.stance.is_watching {
       draw_stare(pen, Point(0.0, -29.0))
@@ -45,8 +55,8 @@ fn draw_standing(pen: Pen, figure: Figure) {
   })
 }
 
-fn draw_body(pen: Pen, courtier: Courtier, kick: F64) {
-  (cloth, lining) = robe(courtier)
+fn draw_body(pen: Pen, courtier: Courtier, honor: Honor, kick: F64) {
+  (cloth, lining) = if honor == :glow { (Paint.radiance, Paint.yellow) } else { robe(courtier) }
   width = 0.86 * courtier_width
   for side in both_sides {
     pen.line(:ink, 2.5, [Point(side * 7.0, -1.0), Point(side * (7.0 + kick), leg_length - 1.0)])
@@ -55,6 +65,7 @@ fn draw_body(pen: Pen, courtier: Courtier, kick: F64) {
   pen.triangle(cloth, origin, width, courtier_height)
   pen.triangle(lining, origin, 0.34 * width, 0.44 * courtier_height)
   pen.triangle(:gold, Point(0.0, -0.42 * courtier_height), 0.58 * width, 0.58 * courtier_height)
+  if honor == :garland { garlands.draw(pen, Point(0.0, -8.0), 17.0, 8.0) }
 }
 
 fn draw_hat(pen: Pen, courtier: Courtier) {
@@ -83,15 +94,23 @@ fn draw_stare(pen: Pen, bridge: Point) {
 }
 
 // In the giant they pull their hoods up, and those in its head turn their backs.
-fn draw_stacked(pen: Pen, figure: Figure, is_in_head: Bool) {
+fn draw_stacked(pen: Pen, figure: Figure, honor: Honor, is_in_head: Bool) {
   (cloth, lining) = if is_in_head {
     (Paint.yellow, Paint.gold)
+  } else if honor == :glow {
+    (Paint.radiance, Paint.radiance)
   } else {
     robe(figure.stance.courtier)
   }
 
   height = if figure.is_upside_down { -courtier_height } else { courtier_height }
   pen.triangle(if figure.is_upside_down { lining } else { cloth }, origin, courtier_width, height)
+
+  // A garland goes over the hood, since below the eyes it would seem to be the next row's.
+  if honor == :garland {
+    garlands.draw(pen, Point(0.0, -0.62 * height), 12.0, -0.08 * height, flowers_each_side: 2)
+  }
+
   if is_in_head { return }
 
   bridge = Point(0.0, -0.3 * height)

@@ -22,6 +22,8 @@ pub table Paint  | by_day: u32 | by_lamplight: u32 {
   yellow         | 0xffd23f    | 0xffd23f
   gold           | 0xf5a31a    | 0xf5ab2a
   dark_gold      | 0xd17d12    | 0xbb7424
+  petal          | 0xffb3c7    | 0xffb3c7
+  radiance       | 0xfff09a    | 0xfff09a
   ink            | 0x10343f    | 0x0a1f29
   rice           | 0xfffdf6    | 0xfffdf6
   shaded_rice    | 0xf4ecda    | 0xf4ecda

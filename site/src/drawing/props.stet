@@ -5,6 +5,7 @@ import ../rules/world { Room }
 import ../stage/borrowings { Borrowing, banner_length }
 import ../stage/crowd { giant_size, on_giant }
 import ../stage/geometry { Point, both_sides, mix, origin, ramp }
+import ./garlands
 import ./pen { Pen }
 
 pub fn draw(pen: Pen, borrowing: Borrowing, is_awake: Bool) {
@@ -126,6 +127,16 @@ fn draw_candle(pen: Pen) {
   pen.glow(Point(0.0, -12.0), 26.0)
   pen.block(:dark_turquoise, 0.0, 14.0, -5.0, 0.0)
   pen.onion_dome(:yellow, Point(0.0, -6.0), 9.0, 14.0)
+}
+
+// It's wound round the turban, since on the giant's chest it would hide the watchers.
+pub fn draw_giants_garland(pen: Pen, room: Room) {
+  pen.placed(
+    on_giant(Point(0.0, 356.0), room),
+    -0.06,
+    giant_size(room),
+    () => garlands.draw(pen, origin, 94.0, 14.0, flowers_each_side: 5),
+  )
 }
 
 // The grain that the giant holds out to you in its chopsticks.

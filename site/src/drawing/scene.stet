@@ -1,9 +1,10 @@
 // Draws one frame, from the back of the stage to the front.
 import browser
+import ../rules/guests { Guests }
 import ../rules/world { World }
 import ../stage/borrowings { borrowings }
 import ../stage/camera { Camera }
-import ../stage/crowd
+import ../stage/crowd { Figure }
 import ../stage/drift { Drift, level }
 import ../stage/geometry { Point, mix, ramp }
 import ../stage/heaps
@@ -17,7 +18,7 @@ import ./pen { Pen }
 import ./props
 import ./rice
 
-pub fn draw(context: CanvasRenderingContext2D, level_camera: Camera, world: World) {
+pub fn draw(context: CanvasRenderingContext2D, level_camera: Camera, world: World, guests: Guests) {
   // However loosely the resting rice is drawn, nobody can be seen through it.
   claim if world.game.is_hidden() { courtiers.draw never called }
 
@@ -26,7 +27,10 @@ pub fn draw(context: CanvasRenderingContext2D, level_camera: Camera, world: Worl
   context.set_transform(zoom, 0, 0, zoom, zoom * camera.reach(), -zoom * camera.top())
   (pen, sheet, drift) = (Pen(context, 0.0), Sheet(world), Drift(world, camera))
 
-  if not world.game.is_hidden() { draw_court(Pen(context, dusk(world)), camera, sheet, world) }
+  if not world.game.is_hidden() {
+    draw_court(Pen(context, dusk(world)), camera, sheet, world, guests)
+  }
+
   if world.game.is_buried() {
     heavens.draw_sky(pen, camera, drift, world.fullness())
   } else {
@@ -45,17 +49,28 @@ fn dusk(world: World) -> F64 {
   ramp(world.fullness(), 20.0, 33.0) * ramp(world.lift(), 0.3, 0.9)
 }
 
-fn draw_court(pen: Pen, camera: Camera, sheet: Sheet, world: World) {
+fn draw_court(pen: Pen, camera: Camera, sheet: Sheet, world: World, guests: Guests) {
   borrowed = borrowings(world.game.round()).map(it => it.fitted(world.room))
   is_awake = world.game.is_giant_awake()
   palace.draw(pen, camera)
   props.draw_carpet(pen, world.game.round(), world.room)
   for item in borrowed.filter(it => not it.is_in_front()) { props.draw(pen, item, is_awake) }
   board.draw_cords(pen, sheet)
-  for figure in crowd.figures(world) { courtiers.draw(pen, figure) }
+  draw_crowd(pen, crowd.figures(world), guests)
   for item in borrowed.filter(it => it.is_in_front()) { props.draw(pen, item, is_awake) }
   if is_awake { props.draw_gift(pen, world.seconds) }
+  if is_awake and guests.began_with_everyone { props.draw_giants_garland(pen, world.room) }
   board.draw(pen, sheet)
+}
+
+fn draw_crowd(pen: Pen, figures: [Figure], guests: Guests) {
+  for figure in figures {
+    if guests.honor(figure.stance.courtier) == :glow { courtiers.draw_halo(pen, figure) }
+  }
+
+  for figure in figures {
+    courtiers.draw(pen, figure, guests.honor(figure.stance.courtier))
+  }
 }
 
 // The first few grains are drawn large, so that they can be followed by eye.

@@ -14,7 +14,8 @@ pub fn caption(game: Game, knows_you: Bool) -> Text {
     }
   }
 
-  claim (result == "It is looking at you. It knows you.") == (knows_you and game.flight is not none and game.filled() == 64)
+  claim (result == "It is looking at you. It knows you.")
+    == (knows_you and game.flight is not none and game.filled() == 64)
 
   proof court.the_count_is_of_those_who_stare(game.round())
   if game.is_look() { return what_you_see(game, knows_you) }
