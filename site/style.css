@@ -23,6 +23,7 @@ main {
 main > canvas {
   width: 100%;
   height: 100%;
+  outline: none;
   cursor: grab;
   touch-action: none;
   user-select: none;

@@ -14,7 +14,7 @@ pub view Controls() {
         class="ghost book-button"
         aria-haspopup="dialog"
         data-tip="Guest book"
-        on.keydown={play.keep_space_for_button(event)}
+        on.keydown={play.keep_key_for_button(event)}
         on.click={play.open_book()}
       >
         "Met {session.guests.book.count()} of {courtier_count}"
@@ -24,7 +24,7 @@ pub view Controls() {
       class="ghost icon"
       aria-label={@sound_label}
       data-tip={@sound_label}
-      on.keydown={play.keep_space_for_button(event)}
+      on.keydown={play.keep_key_for_button(event)}
       on.click={play.toggle_sound()}
     >
       <Icon name={if play.is_muted { icons.volume_x } else { icons.volume_2 }}/>
@@ -34,7 +34,7 @@ pub view Controls() {
       aria-label="Start over"
       data-tip="Start over"
       disabled={session.square == 1 and session.guests.book.is_empty()}
-      on.keydown={play.keep_space_for_button(event)}
+      on.keydown={play.keep_key_for_button(event)}
       on.click={ask_to_start_over()}
     >
       <Icon name={icons.rotate_ccw}/>

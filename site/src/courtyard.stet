@@ -13,6 +13,8 @@ const longest_side = 8192
 
 pub view Courtyard() {
   <canvas
+    id="courtyard"
+    tabindex="-1"
     role="img"
     aria-label="An elastic chessboard hangs across a palace courtyard."
     class.held={session.world.hand is not :empty}

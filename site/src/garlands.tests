@@ -8,7 +8,7 @@ import ./stage/geometry { Point }
 
 with test_tabs
 
-const marigold = TestColor { r: 0xff, g: 0xd2, b: 0x3f, a: 255 }
+pub const marigold = TestColor { r: 0xff, g: 0xd2, b: 0x3f, a: 255 }
 const radiance = TestColor { r: 0xff, g: 0xf0, b: 0x9a, a: 255 }
 const petal = TestColor { r: 0xff, g: 0xb3, b: 0xc7, a: 255 }
 

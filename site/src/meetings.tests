@@ -1,7 +1,7 @@
 // Meeting the courtiers, on the page.
 import test_tabs { BrowserTab, css, wait }
 import ./looks { begin_look, bridge, court_at, frame_of, windows_where_the_plaque_hides_eyes }
-import ./player { canvas, open_game, total }
+import ./player { book_button, canvas, open_game, total }
 import ./stage/crowd { Figure }
 
 with test_tabs
@@ -48,6 +48,18 @@ test "a press on someone who isn't watching meets nobody, and nor does one as th
   wait(4250ms)
   press_face(tab, watcher)
   expect name_shown(tab) == "" and tab.is_visible("One of them is looking at you.")
+}
+
+test "no press meets anyone in the throw that buries the palace, or after a look has landed" {
+  set_time_limit(120s)
+  tab = open_game(square: 31)
+  begin_look(tab)
+  for i in 0..64 by 9 { press_face(tab, court_at(31, 480.0)[i]) }
+  wait(2s)
+  begin_look(tab)
+  wait(5s)
+  press_face(tab, watchers(tab, 32)[0])
+  expect book_button(tab) == "Met 0 of 64" and total(tab) == "8,589,934,591"
 }
 
 test "on a phone, a press 20 pixels from a face meets them, and one 60 pixels away doesn't" {

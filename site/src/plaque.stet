@@ -41,7 +41,7 @@ view Hint() {
 }
 
 view Gift() {
-  <button class="gift" on.keydown={play.keep_space_for_button(event)} on.click={play.take_grain()}>
+  <button class="gift" on.keydown={play.keep_key_for_button(event)} on.click={play.take_grain()}>
     "Take the grain"
   </button>
 }

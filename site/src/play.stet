@@ -1,5 +1,6 @@
 // What the pointer, the keys and the clock do to the game, and how that sounds.
 import storage
+import widgets/list_keys
 import ./rules/court { Courtier }
 import ./rules/hand { Hand }
 import ./rules/music { Note }
@@ -92,16 +93,37 @@ pub fn lift_pointer(event: PointerEvent) {
 
 pub fn press_key(event: KeyEvent) {
   if event.key == "Escape" { lose_grip() }
-  if event.key is not (" " | "ArrowDown") or event.ctrl or event.alt or event.meta { return }
+  if event.ctrl or event.alt or event.meta { return }
+  match event.key {
+    " " | "ArrowDown" => hold(event)
+    "ArrowLeft" => move_marker(event, :previous)
+    "ArrowRight" => move_marker(event, :next)
+    "Enter" => if session.guests.marked(session.world.game) is some(watcher) { meet(watcher) }
+    else => return
+  }
+}
+
+fn move_marker(event: KeyEvent, move: list_keys.Move) {
+  if not session.world.game.is_time_to_meet() { return }
+  event.prevent_default()
+
+  // If a button kept the focus, Enter would press that.
+  Window.focus("courtyard")
+  (figures, guests) = (crowd.figures(session.world), session.guests)
+  stranger = picking.next_stranger(figures, guests.book, guests.last_marked, move) else return
+  session.mark(stranger)
+}
+
+fn hold(event: KeyEvent) {
   event.prevent_default()
   if @grip is not none or event.repeat { return }
   @grip = :key(event.key)
   session.set_hand(:pressing(0))
 }
 
-// On a button, the space bar presses that button, and mustn't pull the board as well.
-pub fn keep_space_for_button(event: KeyEvent) {
-  if event.key == " " { event.stop_propagation() }
+// On a button, the space bar and Enter press that button, and mustn't reach the game as well.
+pub fn keep_key_for_button(event: KeyEvent) {
+  if event.key is " " | "Enter" { event.stop_propagation() }
 }
 
 pub fn lift_key(event: KeyEvent) {

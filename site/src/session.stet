@@ -96,6 +96,12 @@ pub fn let_go() {
   @guests = Guests(@guests.book)
 }
 
+pub fn mark(courtier: Courtier) {
+  claim identical(@world, old @world) and @guests.book == old @guests.book
+
+  @guests.mark(courtier)
+}
+
 // Returns whether that added them to the book.
 pub fn meet(picked: Courtier) -> Bool {
   claim identical(@world, old @world)

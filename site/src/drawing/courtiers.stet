@@ -25,6 +25,14 @@ pub fn draw_halo(pen: Pen, figure: Figure) {
   }
 }
 
+// The keyboard's marker is a ring that just fits between one face in the giant and the next.
+pub fn draw_marker(pen: Pen, figure: Figure) {
+  pen.placed(figure.face(), 0.0, figure.size, () => {
+    pen.arc(:ink, 7.0, origin, 19.5)
+    pen.arc(:yellow, 4.5, origin, 19.5)
+  })
+}
+
 // Fills a square canvas.
 pub fn draw_portrait(context: CanvasRenderingContext2D, courtier: Courtier) {
   (pen, side) = (Pen(context, 0.0), F64(context.canvas.width))

@@ -4,7 +4,7 @@ import ../rules/guests { Guests }
 import ../rules/world { World }
 import ../stage/borrowings { borrowings }
 import ../stage/camera { Camera }
-import ../stage/crowd { Figure }
+import ../stage/crowd
 import ../stage/drift { Drift, level }
 import ../stage/geometry { Point, mix, ramp }
 import ../stage/heaps
@@ -56,20 +56,25 @@ fn draw_court(pen: Pen, camera: Camera, sheet: Sheet, world: World, guests: Gues
   props.draw_carpet(pen, world.game.round(), world.room)
   for item in borrowed.filter(it => not it.is_in_front()) { props.draw(pen, item, is_awake) }
   board.draw_cords(pen, sheet)
-  draw_crowd(pen, crowd.figures(world), guests)
+  draw_crowd(pen, world, guests)
   for item in borrowed.filter(it => it.is_in_front()) { props.draw(pen, item, is_awake) }
   if is_awake { props.draw_gift(pen, world.seconds) }
   if is_awake and guests.began_with_everyone { props.draw_giants_garland(pen, world.room) }
   board.draw(pen, sheet)
 }
 
-fn draw_crowd(pen: Pen, figures: [Figure], guests: Guests) {
+fn draw_crowd(pen: Pen, world: World, guests: Guests) {
+  figures = crowd.figures(world)
   for figure in figures {
     if guests.honor(figure.stance.courtier) == :glow { courtiers.draw_halo(pen, figure) }
   }
 
   for figure in figures {
     courtiers.draw(pen, figure, guests.honor(figure.stance.courtier))
+  }
+
+  for figure in figures {
+    if figure.stance.courtier == guests.marked(world.game) { courtiers.draw_marker(pen, figure) }
   }
 }
 

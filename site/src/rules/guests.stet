@@ -12,6 +12,7 @@ pub type Guests {
   pub readonly newcomers: List<Courtier> = [],
   pub readonly named: Courtier? = none,
   pub readonly greetings: Size = 0,
+  pub readonly last_marked: Courtier? = none,
   pub readonly began_with_everyone: Bool,
 }
   claim if @began_with_everyone {
@@ -52,6 +53,18 @@ pub fn Guests.meet(edit self, picked: Courtier, game: Game) -> Bool {
   @book.add(picked)
   @newcomers.push(picked)
   true
+}
+
+pub fn Guests.mark(edit self, courtier: Courtier) {
+  claim identical(self, Guests { ..old self, last_marked: courtier })
+
+  @last_marked = courtier
+}
+
+// Who has the keyboard's marker. It goes once they're met, and the next arrow moves on from them.
+pub fn Guests.marked(self, game: Game) -> Courtier? {
+  courtier = try @last_marked
+  if game.is_time_to_meet() and not @book.has(courtier) { courtier } else { none }
 }
 
 // Takes in what other tabs have done to the book.

@@ -1,4 +1,6 @@
 // Which watcher the player means.
+import widgets/list_keys
+import ../rules/book { Book }
 import ../rules/court { Courtier }
 import ./crowd { Figure, courtier_height, courtier_width }
 import ./geometry { Point }
@@ -17,6 +19,21 @@ pub fn pressed(crowd: [Figure], point: Point, scale: F64) -> Courtier? {
 
   nearest = try crowd.filter(it => it.stance.is_watching).min_by(it => gap(it, point))
   if gap(nearest, point) * scale <= near_miss { nearest.stance.courtier } else { none }
+}
+
+// The watcher who's the next stranger to the left or right of `from`, going round at each end.
+pub fn next_stranger(
+  crowd: [Figure],
+  book: Book,
+  from: Courtier?,
+  move: list_keys.Move,
+) -> Courtier? {
+  row = crowd
+    .filter(it => it.stance.is_watching)
+    .sorted_by(it => (it.foot.x, it.face().y))
+    .map(it => it.stance.courtier)
+  current = row.find_where(it => it == from)
+  row[try list_keys.item_after(move, current, row.size, :wrap, i => not book.has(row[i]))]
 }
 
 fn gap(figure: Figure, point: Point) -> F64 {

@@ -34,3 +34,15 @@ test "of two watchers who are both near enough, the nearer wins" {
   expect pressed(row, Point(-1.0, 705.0), 0.4) == row[3].stance.courtier
   expect pressed(row, Point(1.0, 705.0), 0.4) == row[4].stance.courtier
 }
+
+test "the arrows go through the strangers who are watching, and round at each end" {
+  crowd = figures(fitted(33, 480.0))
+  row = crowd.filter(it => it.stance.is_watching).sorted_by(it => it.foot.x)
+  [left, middle, right] = row.map(it => it.stance.courtier) else panic("three are watching")
+  expect next_stranger(crowd, Book(), none, :next) == left
+  expect next_stranger(crowd, Book(), none, :previous) == right
+  expect next_stranger(crowd, Book(), right, :next) == left
+  expect next_stranger(crowd, Book.listing([middle]), left, :next) == right
+  expect next_stranger(crowd, Book.listing([middle]), middle, :previous) == left
+  expect next_stranger(crowd, Book.listing([left, middle, right]), right, :next) is none
+}
