@@ -16,7 +16,7 @@ It's written in Stet, whose pages are experimental. It needs Node 22.15 or later
 - Each of the 64 has a name, an office and a line, which follow the person in every game.
 - In a look, from the split until the rice begins to fall, a press on a watcher meets them. Failing that, it meets the nearest watcher whose face is within 24 screen pixels, measured to its edge. The press can still become a pull.
 - The left and right arrows move a marker among the watchers who are strangers, going round at each end, and Enter meets the marked one.
-- A meeting chimes, and puts the name on the plaque. That courtier glows for the rest of the look, and wears a garland from the next. After the landing, the plaque adds the last newcomer's line until the next throw. While the book is empty, the buried palace's plaque says how to meet someone.
+- A meeting chimes, and puts the name on the plaque. That courtier glows for the rest of the look, and wears a garland from the next. In the giant their robe is shaded too, so that strangers stand out. After the landing, the plaque adds the last newcomer's line until the next throw. While the book is empty, the buried palace's plaque says how to meet someone.
 - Meeting someone again only repeats their name. There's no chime or glow, and their line is left to the book.
 - Everyone watches before the board is full, and in one of any two looks in a row once the giant is awake. In a look that begins with all 64 met, the awake giant wears a garland and knows you.
 
