@@ -5,7 +5,9 @@ import ./courtyard { Courtyard }
 import ./guest_book { GuestBook }
 import ./plaque { Plaque }
 import ./play
+import ./rules/book { Book }
 import ./rules/game { Game }
+import ./rules/guests { Guests }
 import ./rules/world { World }
 import ./session
 import ./speaker { Speaker, WebAudio }
@@ -34,6 +36,12 @@ claim never uses Storage.set except [session.write_save, session.write_book, pla
 claim before session.erase_book() { dialog.confirm returned true }
 claim never uses session.erase_book except [controls.ask_to_start_over]
 claim never uses session.write_book except [session.erase_book, session.meet, session.share_book]
+claim never uses Book.erased except [session.erase_book]
+
+// Only a press or a key adds anyone to it, and only by the rule in guests.stet.
+claim never uses Book.add except [Guests.meet]
+claim never uses Guests.meet except [session.meet]
+claim never uses session.meet except [play.grab, play.press_key]
 
 // Only lifting a key or a pointer throws the rice, and only the canvas's frames move it.
 claim never uses World.let_go except [play.lift_key, play.lift_pointer]

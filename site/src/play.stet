@@ -133,6 +133,9 @@ pub fn lift_key(event: KeyEvent) {
 fn let_go() {
   @grip = none
   sound(music.twang(session.world.game.filled(), session.world.hand.pull()))
+
+  // A look should begin with the latest book, and an earlier save may have failed.
+  session.share_book()
   session.let_go()
 }
 

@@ -6,7 +6,7 @@ import storage
 import ./rules/book { Book, Edition }
 import ./rules/court { Courtier }
 import ./rules/game { Game }
-import ./rules/guests { Guests }
+import ./rules/guests { Guests, can_be_met }
 import ./rules/hand { Hand }
 import ./rules/world { Happening, Room, World }
 
@@ -64,7 +64,16 @@ fn write_book(book: Book) {
 }
 
 // Gives this tab whoever is in the save, and the save whoever is in this tab.
-fn share_book() {
+pub fn share_book() {
+  claim before write_book(now) {
+    last read_book returned was and now == (old @guests.book).merged(was) and now == @guests.book
+  }
+
+  claim write_book called
+    or (last read_book returned was
+      and was == (old @guests.book).merged(was)
+      and was == @guests.book)
+
   saved = read_book()
   @guests.catch_up(saved)
   if @guests.book != saved { write_book(@guests.book) }
@@ -91,9 +100,9 @@ pub fn let_go() {
     @world.game == old @world.game
   }
 
-  if not @world.let_go() { return }
-  share_book()
-  @guests = Guests(@guests.book)
+  claim @guests.book == old @guests.book
+
+  if @world.let_go() { @guests = Guests(@guests.book) }
 }
 
 pub fn mark(courtier: Courtier) {
@@ -104,13 +113,32 @@ pub fn mark(courtier: Courtier) {
 
 // Returns whether that added them to the book.
 pub fn meet(picked: Courtier) -> Bool {
+  claim before greet(courtier) { courtier == picked }
+  claim after greet returned true { write_book called }
+  claim before write_book(now) { now == @guests.book }
+
+  is_new = greet(picked)
+  if is_new { write_book(@guests.book) }
+  is_new
+}
+
+fn greet(picked: Courtier) -> Bool {
   claim identical(@world, old @world)
+
+  // Apart from what other tabs have done, it gains just the one who's picked, and loses nobody.
+  claim last read_book returned was and every courtier: Courtier {
+    @guests.book.has(courtier)
+      == ((old @guests.book).merged(was).has(courtier)
+        or (courtier == picked and can_be_met(picked, @world.game)))
+  }
+
+  claim last read_book returned was
+    and result
+      == (can_be_met(picked, @world.game) and not (old @guests.book).merged(was).has(picked))
 
   // Catching up afterward could lose the newcomer, if this tab hadn't heard of an erasure.
   @guests.catch_up(read_book())
-  is_new = @guests.meet(picked, @world.game)
-  if is_new { write_book(@guests.book) }
-  is_new
+  @guests.meet(picked, @world.game)
 }
 
 pub fn advance(milliseconds: u16) -> Happening? {
@@ -125,6 +153,8 @@ pub fn advance(milliseconds: u16) -> Happening? {
 }
 
 pub fn start_over() {
+  claim before write_save(_) { @guests.book == old @guests.book }
+
   @world = World()
   @guests = Guests(@guests.book)
   write_save(Progress {})

@@ -117,7 +117,10 @@ fn draw_stacked(pen: Pen, figure: Figure, honor: Honor, is_in_head: Bool) {
   // A garland goes over the hood, since below the eyes it would seem to be the next row's.
   // The robe under it is shaded, or a stranger would be lost among so many flowers.
   if honor == :garland {
-    if not is_in_head { pen.faded(0.5, () => pen.triangle(:ink, origin, courtier_width, height)) }
+    if not is_in_head {
+      pen.faded(0.5, () => pen.triangle(:ink, origin, courtier_width, height))
+    }
+
     garlands.draw(pen, Point(0.0, -0.62 * height), 12.0, -0.08 * height, flowers_each_side: 2)
   }
 

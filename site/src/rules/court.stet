@@ -90,6 +90,40 @@ pub proof fn more_are_watching_each_round(round: Round, next: Round) {
   }
 }
 
+// Multiplying by 45 undoes the shuffle by 37.
+spec fn part_of(courtier: Courtier, round: Round) -> Part {
+  (45 * courtier + round + 32 * swaps(round)) % courtier_count
+}
+
+proof fn everyone_has_a_part(courtier: Courtier, round: Round) {
+  claim stance(part_of(courtier, round), round).courtier == courtier
+  claim if stance(part_of(courtier, round), round).is_watching { is_watching(courtier, round) }
+
+  prove stances(round)[part_of(courtier, round)] == stance(part_of(courtier, round), round)
+}
+
+// The board is filled by the look of round 32.
+pub proof fn everyone_watches_before_the_board_is_full(courtier: Courtier) {
+  claim any round in 1..32 { is_watching(courtier, round) }
+
+  first = first_turn(courtier, 1)
+  prove 1 <= first < 32 and stance(part_of(courtier, first), first).is_watching
+  everyone_has_a_part(courtier, first)
+}
+
+spec fn first_turn(courtier: Courtier, from: Round) -> Round {
+  if from >= 32 or stance(part_of(courtier, from), from).is_watching { return from }
+  first_turn(courtier, from + 1)
+}
+
+pub proof fn everyone_watches_in_one_of_two_looks(courtier: Courtier, round: Round, next: Round) {
+  require round >= waking_round, next == round + 1
+  claim is_watching(courtier, round) or is_watching(courtier, next)
+
+  everyone_has_a_part(courtier, round)
+  everyone_has_a_part(courtier, next)
+}
+
 // How many of the courtiers are given a stare, counted one by one.
 pub spec fn staring(round: Round) -> Int { stances(round).count(it => it.is_watching) }
 
