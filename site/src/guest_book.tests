@@ -75,3 +75,17 @@ test "opening the book by keyboard drops a drag" {
   wait(1s)
   expect total(tab) == "1,099,511,627,775" and tab.is_visible(css(".book"))
 }
+
+test "no key pulls the board from behind the book, wherever the focus has wandered" {
+  set_time_limit(120s)
+  tab = open_game(square: 40)
+  tab.click("Met 0 of 64")
+  tab.click(css(".book h2"))
+  for _ in 0..5 {
+    tab.press("down")
+    tab.press("tab")
+  }
+
+  wait(1s)
+  expect total(tab) == "1,099,511,627,775"
+}

@@ -46,3 +46,16 @@ test "the arrows go through the strangers who are watching, and round at each en
   expect next_stranger(crowd, Book.listing([middle]), middle, :previous) == left
   expect next_stranger(crowd, Book.listing([left, middle, right]), right, :next) is none
 }
+
+test "there's room for the marker round each watcher, clear of the whites of the others' eyes" {
+  (reach, depth) = each((480.0, 0.0), (480.0, 250.0), (480.0, 712.0), (800.0, 0.0))
+  for throws in 31..=64 {
+    watchers = figures(fitted(throws, reach, depth: depth)).filter(it => it.stance.is_watching)
+    for one in watchers {
+      for other in watchers.filter(it => it != one) {
+        eyes = [-7.5, 7.5].map(side => other.face().moved(side * other.size, 0.0))
+        expect eyes.all(eye => eye.distance_to(one.face()) > 23.0 * one.size + 7.0 * other.size)
+      }
+    }
+  }
+}
