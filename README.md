@@ -25,7 +25,7 @@ It's written in Stet, whose pages are experimental. It needs Node 22.15 or later
 - Its button shows once the palace is buried, or anyone has been met. Those met are listed first. Opening it drops any pull. While it's open nothing pulls the board or meets anyone, and a flight goes on.
 - Each meeting is saved at once, apart from the rice. An old save has an empty book, and a damaged book costs no rice.
 - Tabs share the book, and each shows the others' meetings as they happen.
-- "Take the grain" keeps the book, and "Start over" erases it. **A tab that's still open then empties its book too,** and never brings the old one back. It keeps its own rice, and saves that again at its next throw.
+- "Take the grain" keeps the book, and "Start over" erases it. **A tab that's still open then empties its book too,** and doesn't bring the old one back, unless the saved book has also been damaged. It keeps its own rice, and saves that again at its next throw.
 
 ## Its rules, and what's proved
 
@@ -43,15 +43,24 @@ It's proved that no courtier keeps a place from one round to the next, that no t
 
 - Staring faces are counted from pixels in all 32 looks, in three windows. In two of those the board is pulled right down.
 - It's proved that the board never sinks past its full stretch. That this keeps it and the hanging rice above every watcher's eyes is tested with generated pulls, flicks and pokes. Its cords pass behind the courtiers, and the eyes of those on the roofs are checked with it pulled to each side.
-- The plaque is measured against everyone's eyes in four looks, at 117 window sizes from 320 by 280 up, with the browser's usual text size. With larger text it can cover a face in a very short window.
+- The plaque is measured against everyone's eyes in four looks, at 117 window sizes from 320 by 280 up, with the browser's usual text size. It has its hint then, and two of those looks are measured again with a name. With larger text it can cover a face in a very short window.
 
 **The game and its save are replaced only on your say-so.**
 It's proved, for every handler and task, that the page starts over only after a yes to its question, or from the "Take the grain" button, which is offered only once a full board has been thrown. It's proved that it saves whenever the rice splits or lands, and otherwise only on starting over. It's proved that such a save is behind neither the count that's shown nor the save that it has just read, and that only the code for lifting a key or a pointer throws the rice. These proofs rest on Stet's experimental model of a page. They wouldn't catch new code in session.stet that assigns to its own var. Which events call that code is only tested, as are reading and writing the browser's storage, the notice of a failed save, reloading and two tabs. A save's range is checked when it's read, and a bad one gives a new game.
 
+**The book gains only someone who was looking at you when you picked them, and holds nobody twice.**
+It's proved that picking a courtier adds them exactly when they're a stranger, they're watching, and the buried palace's rice is between its split and its fall. It's proved that this adds nobody else, changes nothing in the game, and is followed by a save. The book has one place for each courtier, and only the handlers for a press and a key can pick anyone. Working out who a press or the marker means is only tested, as are the name, the chime, the glow, the garlands and the book's pages. Whoever is in the saved book is taken on trust.
+
+**Nobody leaves the book unless you say yes to "Start over".**
+It's proved, for every handler and task, that the page erases the book only after a yes. It's proved that a throw and a new game keep it. It's proved that taking in the saved book keeps everyone who's in either, unless the saved one has been erased since, and that every other save is of that joint book. As above, this wouldn't catch new code in session.stet that assigns to its own var. Writing the book as text, reading it back and hearing from other tabs are only tested.
+
+**Everyone can be met.**
+It's proved that each courtier watches in a look before the one that fills the board, and in one of any two looks in a row once the giant is awake. It's proved that the plaque's words say "It knows you" just when the awake giant is in a look and they're told that the book was full at the throw. Telling them so, and the giant's garland, are only tested.
+
 **Weight deepens the stretch and slows the wobble.**
 This is proved of the spring's two settings. Its motion is only tested.
 
-That the plaque hides none of the rice by day is only tested, on two squares at the same 117 window sizes. Dropping a pull, muting, where the focus goes, the choice of notes, the count's fit on small screens and the plaque's comparisons of weight are only tested. No test hears the sound itself. It isn't proved that the page never panics, so a sum or an index that the compiler can't prove safe is checked at run time.
+That the plaque hides none of the rice by day is only tested, on two squares at the same 117 window sizes. The rice's share of a look on a phone, the crowd's spacing there, the sun's fading, dropping a pull, muting, where the focus goes, the choice of notes, the count's fit on small screens and the plaque's comparisons of weight are only tested. No test hears the sound itself. It isn't proved that the page never panics, so a sum or an index that the compiler can't prove safe is checked at run time.
 
 ## Where the brief was silent
 
@@ -66,11 +75,11 @@ That the plaque hides none of the rice by day is only tested, on two squares at 
 - During a look the plaque spreads sideways, and in a short window it drops its title, to keep clear of the roofs.
 - A court can't supply new watchers for ever. They grow from 1 to 48 over the board's second half, and one last pair of eyes opens when it's full. Later throws add no rice and no watchers.
 - A throw is saved as soon as its grains split. A reload before then takes it back, and a reload after that ends its look early. If the browser won't save, a notice says so, and play goes on.
-- Two tabs play separately, and the game that has got farther is the one that's kept. Starting over erases the save, but a game that's still open in another tab saves itself again at its next throw.
+- Two tabs play separately, except for the book, and the game that has got farther is the one that's kept. Starting over erases the save, but a game that's still open in another tab saves itself again at its next throw.
 - If your system asks for less motion, the rice still flies, but nothing hops, wobbles or drifts.
 
 ## The code
 
-In site/src, rules/ is the game, stage/ works out where everything is, and drawing/ paints it. None of them has any vars or views. session.stet holds the game and its save, play.stet has the handlers, and app.stet has the claims about what any handler may do. The files beside them are the views and the speaker.
+In site/src, rules/ is the game, stage/ works out where everything is, and drawing/ paints it. None of them has any vars or views. session.stet holds the game, the book and their saves, play.stet has the handlers, and app.stet has the claims about what any handler may do. The files beside them are the views and the speaker.
 
-The page uses Stet's look, dialog, tooltips and icons. It leaves out the shortcuts widget, because a pull needs to know how long a key is held and when it's released.
+The page uses Stet's look, dialog, tooltips, list keys and icons. It leaves out the shortcuts widget, because a pull needs to know how long a key is held and when it's released. A name isn't a toast, which could cover a watcher, and a portrait isn't an avatar, which has only initials.
