@@ -11,19 +11,33 @@ Drag down anywhere on the picture and let go. Or hold the space bar or the down 
 
 It's written in Stet, whose pages are experimental. It needs Node 22.15 or later.
 
+## An open question
+
+**Should a friend bow in a look?** The ticket on greetings calls a repeated name a greeting, which would mean a bow. But the brief says that "once buried, the courtiers move only while hidden", and the ticket doesn't lift that. So the brief is kept: friends bow only by day, and in a look they give their name and keep still.
+
 ## Meeting the courtiers
 
 - Each of the 64 has a name, an office and a line, which follow the person in every game.
 - In a look, from the split until the rice begins to fall, a press on a watcher meets them. Failing that, it meets the nearest watcher whose face is within 24 screen pixels, measured to its edge. The press can still become a pull.
 - The left and right arrows move a marker among the watchers who are strangers, going round at each end, and Enter meets the marked one.
 - A meeting chimes, and puts the name on the plaque. That courtier glows for the rest of the look, and wears a garland from the next. In the giant their robe is shaded too, so that strangers stand out. After the landing, the plaque adds the last newcomer's line until the next throw. While the book is empty, the buried palace's plaque says how to meet someone.
-- Meeting someone again only repeats their name. There's no chime or glow, and their line is left to the book.
+- Meeting someone again is a greeting that only repeats their name. There's no sound, glow or bow, and their line is left to the book.
 - Everyone watches before the board is full, and in one of any two looks in a row once the giant is awake. In a look that begins with all 64 met, the awake giant wears a garland and knows you.
+
+## Greeting a friend
+
+- A friend is anyone in the guest book. By day, which is until the palace is buried, a press on one greets them, even while the rice is in the air. Failing that, it greets the nearest friend whose face is within 24 screen pixels, measured to its edge. No key greets anyone by day.
+- It never picks a stranger, or anyone who has the middle of their face under the rice that fills the courtyard. The board and its heaps don't count as that rice.
+- The friend bows, and is upright again within a second. A bow plays out even if a throw or another greeting follows it. If your system asks for less motion, there's no bow.
+- The plaque adds their name, office and line until the next greeting or throw, or starting over.
+- A greeting makes no sound, so letting go of that press doesn't twang, unless it has become a pull of 5% or more.
+- Greeting never changes the book, the count or a flight.
 
 ## The guest book
 
 - Its button shows once the palace is buried, or anyone has been met. Those met are listed first. Opening it drops any pull. While it's open nothing pulls the board or meets anyone, and a flight goes on.
-- Each meeting is saved at once, apart from the rice. An old save has an empty book, and a damaged book costs no rice.
+- Each portrait has a backdrop of its own, which is always the same.
+- Each meeting is saved at once, and saving the book never touches the saved rice. An old save has an empty book, and a damaged book costs no rice.
 - Tabs share the book, and each shows the others' meetings as they happen.
 - "Take the grain" keeps the book, and "Start over" erases it. **A tab that's still open then empties its book too,** and doesn't bring the old one back, unless the saved book has also been damaged. It keeps its own rice, and saves that again at its next throw.
 
