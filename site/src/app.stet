@@ -9,6 +9,7 @@ import ./rules/book { Book }
 import ./rules/game { Game }
 import ./rules/guests { Guests }
 import ./rules/world { World }
+import ./saved_book
 import ./session
 import ./speaker { Speaker, WebAudio }
 import ./tally { Tally }
@@ -30,12 +31,16 @@ claim before session.write_save(_) { World.advance returned some(_) or World.new
 
 claim never uses session.write_save except [session.start_over, session.save]
 claim never uses session.save except [session.advance]
-claim never uses Storage.set except [session.write_save, session.write_book, play.toggle_sound]
+claim never uses Storage.set except [session.write_save, saved_book.set_slot, play.toggle_sound]
+claim never uses saved_book.set_slot except [saved_book.write_book]
+
+// Nothing gets round those claims by way of the browser's own storage API.
+claim never uses Storage except [Storage.get, Storage.set, Storage.set_if_unchanged]
 
 // The book is erased only on a yes. Otherwise it's saved only with all who were in it before.
 claim before session.erase_book() { dialog.confirm returned true }
 claim never uses session.erase_book except [controls.ask_to_start_over]
-claim never uses session.write_book except [session.erase_book, session.meet, session.share_book]
+claim never uses saved_book.write_book except [session.erase_book, session.meet, session.share_book]
 claim never uses Book.erased except [session.erase_book]
 
 // Only a press or a key adds anyone to it, and only by the rule in guests.stet.

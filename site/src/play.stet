@@ -4,6 +4,7 @@ import widgets/list_keys
 import ./rules/court { Courtier }
 import ./rules/hand { Hand }
 import ./rules/music { Note }
+import ./saved_book { book_key }
 import ./session
 import ./speaker { Speaker }
 import ./stage/camera { Camera }
@@ -35,7 +36,7 @@ fn sound(notes: [Note]) {
 
 pub fn toggle_sound() {
   // app.stet lets this use the storage, but not to touch the game's save or the book's.
-  claim before Storage.set(_, key, _) { key != session.progress_key and key != session.book_key }
+  claim before Storage.set(_, key, _) { key != session.progress_key and key != book_key }
 
   @muted.set(not @is_muted)
   Speaker.hush()

@@ -52,6 +52,17 @@ test "an open tab puts back a book that's lost or overwritten" {
   expect saved(tab) == book_of([1, 2, 3]) and book_button(tab) == "Met 3 of 64"
 }
 
+test "saving a book of any size leaves the saved rice alone" {
+  set_time_limit(120s)
+  tab = open_game(square: 40)
+  for count in 1..=64 {
+    // The tab has to save the book again, since this one lacks all whom it knew.
+    tab.store(:local, "book", book_of([count - 1]))
+    expect saved(tab) == book_of(List.filled_by(count, it => it))
+    expect tab.stored(:local, "progress") == `{"throws":39}`
+  }
+}
+
 test "a meeting that can't be saved brings a notice, and is saved at a later throw" {
   set_time_limit(120s)
   tab = open_game(square: 32)

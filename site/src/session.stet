@@ -1,14 +1,14 @@
-// The game that's being played, the guest book, and their saves. Only this file can change them.
+// The game that's being played, its save, and the guest book. Only this file can change them.
 // Keep handlers out of it, so that they have to come through these functions, and past the claims
 // in app.stet.
 import json { Json }
 import storage
-import ./rules/book { Book, Edition }
 import ./rules/court { Courtier }
 import ./rules/game { Game }
 import ./rules/guests { Guests, can_be_met }
 import ./rules/hand { Hand }
 import ./rules/world { Happening, Room, World }
+import ./saved_book { book_key, read_book, write_book }
 
 // Nobody could throw this often in sixty years. It keeps a forged save from overflowing.
 const most_throws = 1_000_000_000
@@ -16,15 +16,9 @@ const most_throws = 1_000_000_000
 data Progress { throws: Int = 0 } where 0 <= throws <= most_throws
 Progress is Json
 
-// The book has a save of its own, so that damage to it costs no rice.
-data SavedBook { met: List<Int> = [], edition: Edition = 0 }
-SavedBook is Json
-
 pub const progress_key = "progress"
-pub const book_key = "book"
 
 live progress = storage.slot(progress_key, Progress {})
-live saved_book = storage.slot(book_key, SavedBook {}, on.outside_change: share_book())
 
 pub var world = saved_world()
 pub var guests = Guests(read_book())
@@ -38,7 +32,13 @@ fn read_save() -> Progress {
   json.try_decode<Progress>(text) else Progress {}
 }
 
-fn write_save(saved: Progress) { @progress.set(saved) }
+fn write_save(saved: Progress) {
+  // Saving the rice never touches the saved book, by its own function or by its key.
+  claim never uses write_book
+  claim before Storage.set(_, key, _) { key != book_key }
+
+  @progress.set(saved)
+}
 
 // Another tab may have got farther, and then it's that game that's kept.
 fn save() {
@@ -51,16 +51,6 @@ fn save() {
 
   throws = max(read_save().throws, @world.game.throws_seen())
   write_save(Progress { throws: min(throws, most_throws) })
-}
-
-fn read_book() -> Book {
-  text = Storage.get(:local, book_key) else return Book()
-  saved = json.try_decode<SavedBook>(text) else return Book()
-  Book.listing(saved.met, edition: saved.edition)
-}
-
-fn write_book(book: Book) {
-  @saved_book.set(SavedBook { met: book.numbers(), edition: book.edition })
 }
 
 // Gives this tab whoever is in the save, and the save whoever is in this tab.
