@@ -62,7 +62,7 @@ main > header p {
   line-height: 1.35;
 }
 
-.buried .greeting:not(:empty) { margin-top: 6px }
+header:not(.looking) > .greeting:not(:empty) { margin-top: 6px }
 
 /* In a look, a name or a hint goes beside the title, so that the plaque gets no taller. */
 main > header.looking {

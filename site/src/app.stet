@@ -48,6 +48,10 @@ claim never uses Book.add except [Guests.meet]
 claim never uses Guests.meet except [session.meet]
 claim never uses session.meet except [play.grab, play.press_key]
 
+// Only a press greets anyone by day.
+claim never uses Guests.greet except [session.greet]
+claim never uses session.greet except [play.grab]
+
 // Only lifting a key or a pointer throws the rice, and only the canvas's frames move it.
 claim never uses World.let_go except [play.lift_key, play.lift_pointer]
 claim never uses World.advance except [courtyard.animate]

@@ -32,9 +32,7 @@ fn animate(canvas: HTMLCanvasElement) {
   loop {
     camera = fit(canvas)
     session.fit_crowd(camera.room())
-    wants_calm = Window.matches_media("(prefers-reduced-motion: reduce)")
-    world = if wants_calm { session.world.calmed() } else { session.world }
-    scene.draw(context, camera, world, session.guests)
+    scene.draw(context, camera, play.shown_world(), session.guests)
     now = (await Window.next_frame()).round()
     play.advance(u16((now - last_frame).to_int_clamped(0, longest_frame)))
     last_frame = now

@@ -238,8 +238,8 @@ test "nothing touches the eyes of any watcher on a roof, whichever way the board
 }
 
 // These include both sides of each size at which the style sheet changes the layout.
-const widths = [320, 390, 450, 560, 561, 700, 701, 844, 1000, 1001, 1199, 1200, 1366]
-const heights = [280, 320, 400, 500, 501, 560, 561, 768, 1024]
+pub const widths = [320, 390, 450, 560, 561, 700, 701, 844, 1000, 1001, 1199, 1200, 1366]
+pub const heights = [280, 320, 400, 500, 501, 560, 561, 768, 1024]
 
 pub fn windows_where_the_plaque_hides_eyes(tab: BrowserTab, square: Int) -> List<(Int, Int)> {
   expect tab.has_text(css("header"), "looking at you")
@@ -272,7 +272,7 @@ test "the plaque covers nobody's eyes, nor the giant's grain, in a window of any
   expect windows_where_the_plaque_hides_eyes(tab, square) == []
 }
 
-fn thrown(square: Int, pull: Int, milliseconds: u16) -> World {
+pub fn thrown(square: Int, pull: Int, milliseconds: u16) -> World {
   var world = World(throws: square - 1)
   world.set_hand(:dragging(pull, 0.0))
   expect world.let_go()
@@ -280,7 +280,7 @@ fn thrown(square: Int, pull: Int, milliseconds: u16) -> World {
   world
 }
 
-fn plaque_hides_rice(tab: BrowserTab, worlds: [World]) -> Bool {
+pub fn plaque_hides_rice(tab: BrowserTab, worlds: [World]) -> Bool {
   (frame, plaque) = (frame_of(tab, sky: 0.85), tab.bounding_box(css("header")))
   if plaque.y + plaque.height <= 0.0 { return false }  // It's above the window.
   rice = worlds.flat_map(it => helpings(Sheet(it), it.game.filled(), it.game.flight))

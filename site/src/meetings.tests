@@ -96,7 +96,7 @@ test "a name covers nobody's eyes, in a window of any shape" {
   expect name_shown(tab) != "" and windows_where_the_plaque_hides_eyes(tab, square) == []
 }
 
-fn plaque_lines(tab: BrowserTab) -> List<Text> {
+pub fn plaque_lines(tab: BrowserTab) -> List<Text> {
   tab.texts(css("main > header [role=status]")).filter(it => it != "")
 }
 

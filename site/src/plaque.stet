@@ -1,5 +1,6 @@
 import ./play
 import ./rules/cast { person }
+import ./rules/court { Courtier }
 import ./rules/story
 import ./session
 
@@ -24,11 +25,17 @@ view Greeting() {
     // A new element is read out even if it has the same name as the last.
     <strong class="name" key={session.guests.greetings}>{person(courtier).name}</strong>
   } else if session.guests.newcomers.last() is some(newcomer) {
-    <strong>"{person(newcomer).name}, {person(newcomer).office}."</strong>
-    " {person(newcomer).line}"
+    <Introduction courtier={newcomer}/>
+  } else if session.guests.greeted_by_day is some(friend) {
+    <Introduction courtier={friend} key={session.guests.greetings}/>
   } else if session.guests.book.is_empty() {
     <Hint/>
   }
+}
+
+view Introduction(courtier: Courtier) {
+  <strong>"{person(courtier).name}, {person(courtier).office}."</strong>
+  " {person(courtier).line}"
 }
 
 // In a look, the plaque has room for only a few words.

@@ -4,11 +4,13 @@ import widgets/list_keys
 import ./rules/court { Courtier }
 import ./rules/hand { Hand }
 import ./rules/music { Note }
+import ./rules/world { World }
 import ./saved_book { book_key }
 import ./session
 import ./speaker { Speaker }
 import ./stage/camera { Camera }
 import ./stage/crowd
+import ./stage/drift { Drift }
 import ./stage/picking
 
 // Only the pointer or the key that took hold of the board can move it or let it go.
@@ -21,6 +23,12 @@ var grip: Grip? = none
 
 // The book is a modal dialog, so no press or key reaches the game while it's open.
 pub var is_book_open = false
+
+// The world as it's drawn, which is what a press is aimed at.
+pub fn shown_world() -> World {
+  wants_calm = Window.matches_media("(prefers-reduced-motion: reduce)")
+  if wants_calm { session.world.calmed() } else { session.world }
+}
 
 pub fn advance(milliseconds: u16) {
   happening = session.advance(milliseconds) else return
@@ -61,18 +69,24 @@ pub fn close_book() { @is_book_open = false }
 
 pub fn grab(event: PointerEvent) {
   if event.button != 0 { return }
-  meet_pressed(event)
+  press_crowd(event)
   if @grip is not none { return }
   @grip = :pointer(event.id, event.x, event.y)
   session.set_hand(:dragging(0, 0.0))
 }
 
-fn meet_pressed(event: PointerEvent) {
-  camera = Camera { width: event.width, height: event.height }.following(session.world)
-  point = camera.point_at(event.x, event.y)
-  if picking.pressed(crowd.figures(session.world), point, camera.scale()) is some(watcher) {
-    meet(watcher)
+fn press_crowd(event: PointerEvent) {
+  shown = shown_world()
+  camera = Camera { width: event.width, height: event.height }.following(shown)
+  (figures, point) = (crowd.figures(shown), camera.point_at(event.x, event.y))
+  if shown.game.is_buried() {
+    if picking.pressed(figures, point, camera.scale()) is some(watcher) { meet(watcher) }
+    return
   }
+
+  (book, drift) = (session.guests.book, Drift(shown, camera))
+  friend = picking.pressed_friend(figures, book, drift, point, camera.scale()) else return
+  session.greet(friend)
 }
 
 fn meet(watcher: Courtier) {

@@ -92,6 +92,13 @@ pub fn let_go() {
 
   claim @guests.book == old @guests.book
 
+  // What a greeting put on the plaque stays until a throw, and no longer.
+  claim if @world.game == old @world.game {
+    identical(@guests, old @guests)
+  } else {
+    @guests.greeted_by_day is none
+  }
+
   if @world.let_go() { @guests = Guests(@guests.book) }
 }
 
@@ -103,16 +110,16 @@ pub fn mark(courtier: Courtier) {
 
 // Returns whether that added them to the book.
 pub fn meet(picked: Courtier) -> Bool {
-  claim before greet(courtier) { courtier == picked }
-  claim after greet returned true { write_book called }
+  claim before introduce(courtier) { courtier == picked }
+  claim after introduce returned true { write_book called }
   claim before write_book(now) { now == @guests.book }
 
-  is_new = greet(picked)
+  is_new = introduce(picked)
   if is_new { write_book(@guests.book) }
   is_new
 }
 
-fn greet(picked: Courtier) -> Bool {
+fn introduce(picked: Courtier) -> Bool {
   claim identical(@world, old @world)
 
   // Apart from what other tabs have done, it gains just the one who's picked, and loses nobody.
@@ -129,6 +136,14 @@ fn greet(picked: Courtier) -> Bool {
   // Catching up afterward could lose the newcomer, if this tab hadn't heard of an erasure.
   @guests.catch_up(read_book())
   @guests.meet(picked, @world.game)
+}
+
+pub fn greet(picked: Courtier) {
+  // Greeting a friend never changes the book, the count or a flight, nor the save of any of them.
+  claim @guests.book == old @guests.book and @world.game == old @world.game
+  claim never uses Storage
+
+  _ = @guests.greet(picked, @world.game)
 }
 
 pub fn advance(milliseconds: u16) -> Happening? {

@@ -11,6 +11,7 @@ pub type Guests {
   // The rest is forgotten at each throw. The newcomers are in the order that they were met.
   pub readonly newcomers: List<Courtier> = [],
   pub readonly named: Courtier? = none,
+  pub readonly greeted_by_day: Courtier? = none,
   pub readonly greetings: Size = 0,
   pub readonly last_marked: Courtier? = none,
   pub readonly began_with_everyone: Bool,
@@ -18,10 +19,13 @@ pub type Guests {
   claim if @began_with_everyone {
     every courtier: Courtier { @book.has(courtier) }
   }
+  // The plaque never gives a stranger away.
+  claim if @greeted_by_day is some(friend) { @book.has(friend) }
 
 // How things stand as a throw begins.
 pub fn Guests.new(book: Book) -> Guests {
   claim result.book == book and result.newcomers.is_empty() and result.named is none
+  claim result.greeted_by_day is none
   claim result.began_with_everyone == (every courtier: Courtier { book.has(courtier) })
 
   Guests { book, began_with_everyone: book.is_full() }
@@ -52,6 +56,18 @@ pub fn Guests.meet(edit self, picked: Courtier, game: Game) -> Bool {
   if @book.has(picked) { return false }
   @book.add(picked)
   @newcomers.push(picked)
+  true
+}
+
+// Returns whether they answered. In a look, a friend is greeted by being met again.
+pub fn Guests.greet(edit self, picked: Courtier, game: Game) -> Bool {
+  claim result == (game.throws < 31 and (old @book).has(picked))
+  claim if result { @greeted_by_day == picked } else { identical(self, old self) }
+  claim @book == old @book
+
+  if game.is_buried() or not @book.has(picked) { return false }
+  @greeted_by_day = picked
+  @greetings += 1
   true
 }
 

@@ -27,7 +27,7 @@ pub data Figure {
 // The point between the eyes.
 pub fn Figure.face(self) -> Point {
   up = if @stance.place is :standing(_) { 36.0 } else if @is_upside_down { -15.0 } else { 15.0 }
-  @foot.moved(0.0, -up * @size)
+  @foot.moved(0.0, -(up + @hop) * @size)
 }
 
 // How many times its usual size the giant is.

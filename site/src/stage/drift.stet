@@ -60,5 +60,9 @@ pub fn Drift.hem(self, x: F64) -> Point {
 
 pub fn Drift.has_rice_at(self, x: F64) -> Bool { @surface(x, 0.0).y < @hem(x).y }
 
+pub fn Drift.hides(self, point: Point) -> Bool {
+  @surface(point.x, 0.0).y <= point.y <= @hem(point.x).y
+}
+
 // This is 1 right above the hand, and fades to 0 on each side.
 fn Drift.nearness(self, x: F64) -> F64 { 1.0 / (1.0 + ((x - @dent.x) / 260.0).powi(2)) }

@@ -1,8 +1,9 @@
-// Which watcher the player means.
+// Which courtier the player means.
 import widgets/list_keys
 import ../rules/book { Book }
 import ../rules/court { Courtier }
 import ./crowd { Figure, courtier_height, courtier_width }
+import ./drift { Drift }
 import ./geometry { Point }
 
 // A press may miss a face by this many of the screen's pixels.
@@ -17,7 +18,37 @@ pub fn pressed(crowd: [Figure], point: Point, scale: F64) -> Courtier? {
     return front.stance.courtier
   }
 
-  nearest = try crowd.filter(it => it.stance.is_watching).min_by(it => gap(it, point))
+  nearest_face(crowd.filter(it => it.stance.is_watching), point, scale)
+}
+
+// The same by day, among the friends whose faces are clear of the drift.
+pub fn pressed_friend(
+  crowd: [Figure],
+  book: Book,
+  drift: Drift,
+  point: Point,
+  scale: F64,
+) -> Courtier? {
+  claim if result is some(picked) {
+    book.has(picked)
+      and crowd.any(it => it.stance.courtier == picked and not drift.hides(it.face()))
+  }
+
+  if not drift.hides(point)
+      and crowd.last_where(it => covers(it, point)) is some(front)
+      and can_be_greeted(front, book, drift) {
+    return front.stance.courtier
+  }
+
+  nearest_face(crowd.filter(it => can_be_greeted(it, book, drift)), point, scale)
+}
+
+fn can_be_greeted(figure: Figure, book: Book, drift: Drift) -> Bool {
+  book.has(figure.stance.courtier) and not drift.hides(figure.face())
+}
+
+fn nearest_face(choices: [Figure], point: Point, scale: F64) -> Courtier? {
+  nearest = try choices.min_by(it => gap(it, point))
   if gap(nearest, point) * scale <= near_miss { nearest.stance.courtier } else { none }
 }
 
@@ -46,7 +77,8 @@ fn covers(figure: Figure, point: Point) -> Bool {
   if figure.stance.place is :stacked(_) { return is_in_robe(across, up) }
 
   // One who's standing has a narrower robe, with legs below it and a hat above.
-  is_in_robe(across / 0.86, up - 7.0) or (across <= 11.0 and 0.0 <= up <= 68.0)
+  above_feet = up - figure.hop
+  is_in_robe(across / 0.86, above_feet - 7.0) or (across <= 11.0 and 0.0 <= above_feet <= 68.0)
 }
 
 fn is_in_robe(across: F64, up: F64) -> Bool {

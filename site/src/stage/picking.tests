@@ -1,4 +1,5 @@
-import ../rules/world { fitted }
+import ../rules/world { World, fitted, just_landed }
+import ./camera { Camera }
 import ./crowd { figures }
 
 test "a press on any watcher's face picks that watcher, in every look and on any screen" {
@@ -58,4 +59,57 @@ test "there's room for the marker round each watcher, clear of the whites of the
       }
     }
   }
+}
+
+fn whole_court() -> Book { Book.listing(List.filled_by(64, it => it)) }
+
+fn drift_in(world: World) -> Drift {
+  Drift(world, Camera { width: 2.0 * world.room.reach, height: 860.0 }.following(world))
+}
+
+test "by day, a press on anyone's face picks them, but never picks them if they're a stranger" {
+  (reach, scale) = each((480.0, 1.0), (480.0, 0.4), (1100.0, 0.38))
+  world = fitted(0, reach)
+  (crowd, drift) = (figures(world), drift_in(world))
+  for figure in crowd {
+    courtier = figure.stance.courtier
+    others = Book.listing(whole_court().numbers().filter(it => it != courtier))
+    expect pressed_friend(crowd, whole_court(), drift, figure.face(), scale) == courtier
+    expect pressed_friend(crowd, others, drift, figure.face(), scale) != courtier
+  }
+}
+
+test "a friend in the middle of a hop is picked where they are, and not where they stood" {
+  var world = just_landed(1)
+  _ = world.advance(250)
+  (crowd, drift) = (figures(world), drift_in(world))
+  hopper = crowd[0]
+  book = Book.listing([hopper.stance.courtier])
+  hat = hopper.foot.moved(0.0, -62.0 - hopper.hop)
+  expect hopper.hop > 25.0
+  expect pressed_friend(crowd, book, drift, hat, 4.0) == hopper.stance.courtier
+  expect pressed_friend(crowd, book, drift, hopper.foot.moved(0.0, -5.0), 4.0) is none
+}
+
+test "at square 25, no press on the lowest 250 pixels of rice picks anyone" {
+  world = fitted(24, 480.0)
+  (crowd, book, drift) = (figures(world), whole_court(), drift_in(world))
+  for x in -480..=480 by 10 {
+    for y in 610..=860 by 10 {
+      expect pressed_friend(crowd, book, drift, Point(F64(x), F64(y)), 1.0) is none
+    }
+  }
+}
+
+test "a friend who's up to the neck in rice is picked by the face, and one who's deeper isn't" {
+  world = fitted(24, 480.0)
+  (drift, figure) = (drift_in(world), figures(world)[0])
+  rice = drift.surface(0.0, 0.0)
+  (wading, sunk) = (
+    Figure { ..figure, foot: rice.moved(0.0, 30.0) },
+    Figure { ..figure, foot: rice.moved(0.0, 40.0) },
+  )
+  expect pressed_friend([wading], whole_court(), drift, wading.face(), 4.0) is not none
+  expect pressed_friend([wading], whole_court(), drift, rice.moved(0.0, 20.0), 4.0) is none
+  expect pressed_friend([sunk], whole_court(), drift, rice.moved(0.0, -15.0), 4.0) is none
 }

@@ -1,0 +1,145 @@
+// Greeting a friend by day, on the page.
+import test_tabs { BrowserTab, css, wait }
+import ./looks { begin_look, bridge, court_at, frame_of }
+import ./meetings { plaque_lines }
+import ./player { book_button, canvas, fling, open_game, total }
+import ./rules/cast { person }
+import ./session { open_second_tab }
+import ./stage/crowd { Figure }
+import ./stage/geometry { Point }
+
+with test_tabs
+
+pub const everyone = List.filled_by(64, it => it)
+pub const bashir = 27
+pub const dalia = 3
+pub const bashirs_words = "Bashir, Striker of the Gong. Put it down for one minute."
+const first_line = "Pull the board down and let go. Or hold the space bar, and release it."
+
+pub fn by_day(courtier: Int, reach: F64 = 480.0) -> Figure {
+  court_at(1, reach).filter(it => it.stance.courtier == courtier)[0]
+}
+
+// Holds the pointer down `right` pixels from the middle of a face, and gives where that is.
+pub fn hold_face(tab: BrowserTab, courtier: Int, right: F64 = 0.0) -> Point {
+  frame = frame_of(tab, sky: 0.85)
+  at = frame.pixel(bridge(by_day(courtier, reach: frame.reach()))).moved(right, 0.0)
+  tab.point_at(canvas(), at.x, at.y)
+  tab.pointer_down()
+  at
+}
+
+pub fn greet(tab: BrowserTab, courtier: Int, right: F64 = 0.0) {
+  _ = hold_face(tab, courtier, right: right)
+  tab.pointer_up()
+}
+
+// What the plaque has below its own line.
+pub fn greeting(tab: BrowserTab) -> Text { plaque_lines(tab)[1..].join("") }
+
+pub fn names(tab: BrowserTab, courtier: Int) -> Bool {
+  greeting(tab).starts_with("{person(courtier).name}, ")
+}
+
+test "a press on a friend adds their words to the plaque, and changes neither count nor book" {
+  set_time_limit(120s)
+  tab = open_game(met: everyone)
+  saves = ["progress", "book"].map(key => tab.stored(:local, key))
+  greet(tab, bashir)
+  expect plaque_lines(tab) == [first_line, bashirs_words]
+  wait(2s)
+  expect plaque_lines(tab) == [first_line, bashirs_words]
+  expect total(tab) == "1" and book_button(tab) == "Met 64 of 64"
+  expect ["progress", "book"].map(key => tab.stored(:local, key)) == saves
+}
+
+test "a press on a stranger greets nobody, and nor does any key" {
+  set_time_limit(120s)
+  tab = open_game(met: [bashir])
+  expect by_day(dalia).foot.distance_to(by_day(bashir).foot) > 100.0
+  greet(tab, dalia)
+  for key in ["right", "enter", "left", "enter"] { tab.press(key) }
+  expect plaque_lines(tab) == [first_line] and book_button(tab) == "Met 1 of 64"
+}
+
+test "on a phone, a press 20 pixels from a friend's face greets them, and one 60 away doesn't" {
+  set_time_limit(120s)
+  side = each(-1.0, 1.0)
+  tab = open_game(met: [bashir])
+  tab.resize(390, 800)
+  wait(100ms)
+  greet(tab, bashir, right: side * 60.0)
+  expect greeting(tab) == ""
+  greet(tab, bashir, right: side * 20.0)
+  expect greeting(tab) == bashirs_words
+}
+
+test "a second greeting replaces the first, and its press can become the throw that clears it" {
+  set_time_limit(120s)
+  tab = open_game(met: everyone)
+  greet(tab, bashir)
+  face = hold_face(tab, dalia)
+  expect plaque_lines(tab) == [first_line, "Dalia, Head Cook. Had been planning noodles."]
+  tab.point_at(canvas(), face.x, face.y + 60.0)
+  tab.pointer_up()
+  wait(1s)
+  expect total(tab) == "3" and greeting(tab) == ""
+}
+
+test "nobody under the resting rice is greeted, but a friend on the highest roof is" {
+  set_time_limit(120s)
+  tab = open_game(square: 25, met: everyone)
+  court = court_at(25, 480.0)
+  buried = court.filter(it => it.foot.y > 610.0).map(it => bridge(it))
+  for i in 0..buried.size by 8 {
+    tab.point_at(canvas(), 480.0 + buried[i].x, max(buried[i].y, 610.0))
+    tab.pointer_down()
+    tab.pointer_up()
+  }
+
+  expect greeting(tab) == ""
+  greet(tab, court[0].stance.courtier)
+  expect names(tab, court[0].stance.courtier) and total(tab) == "33,554,431"
+}
+
+test "a friend who's uncovered by a throw can be greeted, and the flight lasts as long as ever" {
+  set_time_limit(120s)
+  is_greeted = each(true, false)
+  tab = open_game(square: 25, met: [bashir])
+  fling(tab, 200.0)
+  wait(800ms)
+  if is_greeted { greet(tab, bashir) }
+
+  // It lands at 2,170 ms.
+  wait(1300ms)
+  expect tab.count(css("header.twanging")) == 1
+  wait(100ms)
+  expect tab.count(css("header.twanging")) == 0 and total(tab) == "67,108,863"
+  expect greeting(tab) == if is_greeted { bashirs_words } else { "" }
+}
+
+test "a greeting outlasts the throw that buries the palace, and then the rice takes no presses" {
+  set_time_limit(120s)
+  tab = open_game(square: 31, met: everyone)
+  begin_look(tab)
+  greet(tab, bashir)
+  wait(2s)
+  greet(tab, dalia)
+  expect tab.count(css("header.buried")) == 1 and greeting(tab) == bashirs_words
+  tab.press("down")
+  expect greeting(tab) == ""
+}
+
+test "a greeting outlasts a miss and the book, but not starting over in this tab or another" {
+  set_time_limit(120s)
+  tab = open_game(met: [bashir])
+  greet(tab, bashir)
+  greet(tab, dalia)
+  tab.click("Met 1 of 64")
+  tab.click("Close")
+  expect greeting(tab) == bashirs_words
+  sweeper = if each(true, false) { tab } else { open_second_tab() }
+  sweeper.click("Start over")
+  sweeper.click("Sweep it away")
+  expect greeting(tab) == ""
+}
