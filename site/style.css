@@ -62,7 +62,7 @@ main > header p {
   line-height: 1.35;
 }
 
-header:not(.looking) > .greeting:not(:empty) { margin-top: 6px }
+.buried .greeting:not(:empty), .greeted .greeting { margin-top: 6px }
 
 /* In a look, a name or a hint goes beside the title, so that the plaque gets no taller. */
 main > header.looking {
@@ -239,6 +239,25 @@ main > footer {
     min-width: min(19rem, 30vw);
     max-width: calc(100% - 48px);
   }
+}
+
+/* In a small window it does so for a greeting too, and in a short one it drops its title. */
+@media (aspect-ratio > 4 / 5) and (max-width: 1000px) and (max-height: 800px) {
+  main > header.greeted:not(.twanging) {
+    left: 0;
+    width: max-content;
+    max-width: 100%;
+  }
+}
+
+@media (max-width: 1000px) and (max-height: 600px) {
+  main > header.greeted { padding: 3px 10px }
+  .greeted h1 { position: absolute; opacity: 0 }
+  .greeted .greeting { margin-top: 0 }
+}
+
+@media (max-width: 560px) and (max-height: 400px) {
+  main > header.greeted :is(p, .greeting) { font-size: 0.75rem; line-height: 1.2 }
 }
 
 /* A narrow window has no room for both, so there the hint stands in for the title. */

@@ -1,9 +1,12 @@
 // Greeting a friend by day, on the page.
 import test_tabs { BrowserTab, css, wait }
-import ./looks { begin_look, bridge, court_at, frame_of }
+import ./looks {
+  begin_look, bridge, court_at, frame_of, heights, plaque_hides_rice, thrown, widths,
+}
 import ./meetings { plaque_lines }
 import ./player { book_button, canvas, fling, open_game, total }
 import ./rules/cast { person }
+import ./rules/world { World }
 import ./session { open_second_tab }
 import ./stage/crowd { Figure }
 import ./stage/geometry { Point }
@@ -142,4 +145,37 @@ test "a greeting outlasts a miss and the book, but not starting over in this tab
   sweeper.click("Start over")
   sweeper.click("Sweep it away")
   expect greeting(tab) == ""
+}
+
+fn plaque_hides_a_face(tab: BrowserTab) -> Bool {
+  (frame, plaque) = (frame_of(tab, sky: 0.85), tab.bounding_box(css("header")))
+  faces = court_at(1, frame.reach()).map(it => frame.pixel(bridge(it)))
+  faces.any(it => plaque.x < it.x < plaque.x + plaque.width and it.y < plaque.y + plaque.height)
+}
+
+// Casimir has as many words as anyone.
+test "a greeting hides no rice in a window of any shape, and no face unless the window is tiny" {
+  set_time_limit(400s)
+  (square, is_thrown) = (each(1, 17), each(false, true))
+  tab = open_game(square: square, met: everyone)
+  var worlds: List<World> = [World(throws: square - 1)]
+  if is_thrown {
+    fling(tab, 200.0)
+    wait(500ms)
+    worlds = [5, 50, 100].map(pull => thrown(square, pull, u16(240 + 13 * square + 2 * pull)))
+  }
+
+  greet(tab, 2)
+  expect greeting(tab).starts_with("Casimir")
+  var blocked = List<Text>()
+  for width in widths {
+    for height in heights {
+      tab.resize(width, height)
+      if plaque_hides_rice(tab, worlds) { blocked.push("rice at {width}x{height}") }
+      is_tiny = width <= 561 and height <= 320
+      if not is_tiny and plaque_hides_a_face(tab) { blocked.push("face at {width}x{height}") }
+    }
+  }
+
+  expect blocked == []
 }

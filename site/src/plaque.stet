@@ -10,6 +10,7 @@ pub view Plaque() {
 
   <header
     class.twanging={@is_twanging}
+    class.greeted={session.guests.greeted_by_day is not none and not session.world.game.is_buried()}
     class.looking={session.world.game.is_look()}
     class.buried={session.world.game.is_hidden()}
   >
