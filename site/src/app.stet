@@ -48,7 +48,8 @@ claim never uses Book.add except [Guests.meet]
 claim never uses Guests.meet except [session.meet]
 claim never uses session.meet except [play.grab, play.press_key]
 
-// Only a press greets anyone by day.
+// Only a press greets anyone by day, and only a greeting begins a bow.
+claim never uses World.begin_bow except [session.greet]
 claim never uses Guests.greet except [session.greet]
 claim never uses session.greet except [play.grab]
 

@@ -7,7 +7,7 @@ import ./rules/court { Courtier }
 import ./rules/game { Game }
 import ./rules/guests { Guests, can_be_met }
 import ./rules/hand { Hand }
-import ./rules/world { Happening, Room, World }
+import ./rules/world { Bow, Happening, Room, World }
 import ./saved_book { book_key, read_book, write_book }
 
 // Nobody could throw this often in sixty years. It keeps a forged save from overflowing.
@@ -143,7 +143,14 @@ pub fn greet(picked: Courtier) {
   claim @guests.book == old @guests.book and @world.game == old @world.game
   claim never uses Storage
 
-  _ = @guests.greet(picked, @world.game)
+  // Only the one who's picked bows, and only if they're a friend and it's day.
+  claim if @world.game.throws < 31 and @guests.book.has(picked) {
+    @guests.greeted_by_day == picked and @world.bows == old @world.bows + [Bow { courtier: picked }]
+  } else {
+    identical(@guests, old @guests) and identical(@world, old @world)
+  }
+
+  if @guests.greet(picked, @world.game) { @world.begin_bow(picked) }
 }
 
 pub fn advance(milliseconds: u16) -> Happening? {

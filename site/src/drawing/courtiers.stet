@@ -9,6 +9,11 @@ import ./paint { Paint }
 import ./pen { Pen }
 
 const leg_length = 7.0
+const robe_width = 0.86 * courtier_width
+
+// The head is the top of the triangle, and has this share of its height and its width.
+const head_share = 0.58
+const neck = Point(0.0, -(1.0 - head_share) * courtier_height)
 
 pub fn draw(pen: Pen, figure: Figure, honor: Honor) {
   pen.placed(figure.foot, 0.0, figure.size, () => match figure.stance.place {
@@ -37,8 +42,8 @@ pub fn draw_marker(pen: Pen, figure: Figure) {
 pub fn draw_portrait(context: CanvasRenderingContext2D, courtier: Courtier) {
   (pen, side) = (Pen(context, 0.0), F64(context.canvas.width))
   pen.placed(Point(side / 2.0, side), 0.0, side / 66.0, () => {
-    draw_body(pen, courtier, :garland, kick: 0.0)
-    draw_hat(pen, courtier)
+    draw_body(pen, courtier, :garland, kick: 0.0, head: upright)
+    draw_head(pen, courtier)
     draw_stare(pen, Point(0.0, -29.0))
   })
 }
@@ -48,35 +53,53 @@ fn robe(courtier: Courtier) -> (Paint, Paint) {
   if scatter(courtier, 5) < 0.5 { (:coral, :dark_coral) } else { (:turquoise, :dark_turquoise) }
 }
 
+// How a bow turns the head about the hem's middle, and how far it then moves it.
+data Nod { angle: F64, shift: Point }
+
+const upright = Nod { angle: 0.0, shift: origin }
+
+// The head tips over at the neck, which goes forward and down.
+fn nod(bow: F64, facing: F64) -> Nod {
+  angle = 0.85 * facing * bow
+  turned = neck.turned(angle)
+  Nod { angle, shift: neck.moved(5.0 * facing * bow - turned.x, 4.0 * bow - turned.y) }
+}
+
 fn draw_standing(pen: Pen, figure: Figure, honor: Honor) {
   pen.faded(0.16, () => pen.oval(:ink, origin, 24.0 - 0.25 * figure.hop, 3.5))
   inward = -figure.foot.x.sign()
   tilt = inward * figure.hop / 220.0
+  head = nod(figure.bow, inward)
   pen.placed(Point(0.0, -leg_length - figure.hop), tilt, 1.0, () => {
-    draw_body(pen, figure.stance.courtier, honor, kick: figure.hop / 5.0)
-    draw_hat(pen, figure.stance.courtier)
-    if figure.stance.is_watching {
-      draw_stare(pen, Point(0.0, -29.0))
-    } else {
-      draw_profile(pen, inward)
-    }
+    draw_body(pen, figure.stance.courtier, honor, kick: figure.hop / 5.0, head: head)
+    pen.placed(head.shift, head.angle, 1.0, () => {
+      draw_head(pen, figure.stance.courtier)
+      if figure.stance.is_watching {
+        draw_stare(pen, Point(0.0, -29.0))
+      } else {
+        draw_profile(pen, inward)
+      }
+    })
   })
 }
 
-fn draw_body(pen: Pen, courtier: Courtier, honor: Honor, kick: F64) {
+fn draw_body(pen: Pen, courtier: Courtier, honor: Honor, kick: F64, head: Nod) {
   (cloth, lining) = if honor == :glow { (Paint.radiance, Paint.yellow) } else { robe(courtier) }
-  width = 0.86 * courtier_width
   for side in both_sides {
     pen.line(:ink, 2.5, [Point(side * 7.0, -1.0), Point(side * (7.0 + kick), leg_length - 1.0)])
   }
 
-  pen.triangle(cloth, origin, width, courtier_height)
-  pen.triangle(lining, origin, 0.34 * width, 0.44 * courtier_height)
-  pen.triangle(:gold, Point(0.0, -0.42 * courtier_height), 0.58 * width, 0.58 * courtier_height)
+  // The robe runs up behind the head, and bends to follow it.
+  (hem, collar) = (robe_width / 2.0, head_share * robe_width / 2.0)
+  top = [neck.moved(-collar, 0.0), Point(0.0, -courtier_height), neck.moved(collar, 0.0)]
+  bent = top.map(it => it.turned(head.angle).moved(head.shift.x, head.shift.y))
+  pen.polygon(cloth, bent + [Point(hem, 0.0), Point(-hem, 0.0)])
+  pen.triangle(lining, origin, 0.34 * robe_width, 0.44 * courtier_height)
   if honor == :garland { garlands.draw(pen, Point(0.0, -8.0), 17.0, 8.0) }
 }
 
-fn draw_hat(pen: Pen, courtier: Courtier) {
+fn draw_head(pen: Pen, courtier: Courtier) {
+  pen.triangle(:gold, neck, head_share * robe_width, head_share * courtier_height)
   (cloth, lining) = robe(courtier)
   crown = Point(0.0, 8.0 - courtier_height)
   match courtier % 3 {

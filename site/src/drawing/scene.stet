@@ -69,7 +69,8 @@ fn draw_crowd(pen: Pen, world: World, guests: Guests) {
     if guests.honor(figure.stance.courtier) == :glow { courtiers.draw_halo(pen, figure) }
   }
 
-  for figure in figures {
+  // A bowing head goes in front of the neighbors in its row, who could otherwise hide it.
+  for figure in figures.sorted_by(it => (it.foot.y, it.bow)) {
     courtiers.draw(pen, figure, guests.honor(figure.stance.courtier))
   }
 

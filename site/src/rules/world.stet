@@ -1,4 +1,5 @@
 // The game, together with the hand on the board and the board's own motion.
+import ./court { Courtier }
 import ./flight { Flight }
 import ./game { Game }
 import ./hand { Hand }
@@ -10,6 +11,11 @@ pub type Happening = split | landing
 // `depth` is the extra floor that a tall window has in front of the stage.
 pub data Room { reach: F64 = 480.0, depth: F64 = 0.0 }
 
+// How many milliseconds a bow takes.
+pub const bow_time = 800
+
+pub data Bow { courtier: Courtier, elapsed: Size = 0 }
+
 // Other files can't write these fields, so the claims here cover all that can happen to a world.
 pub type World {
   pub readonly game: Game,
@@ -19,9 +25,12 @@ pub type World {
   pub readonly seconds: F64 = 0.0,
   pub readonly seconds_since_landing: F64 = 60.0,
   pub readonly room: Room = Room {},
+  pub readonly bows: List<Bow> = [],
 }
   // The board never sinks past its full stretch. Any lower, it would hang over those on the roofs.
   claim @bounce.offset <= F64(full_stretch(@game.filled()))
+  // Whoever bows is upright again within a second.
+  claim every bow in @bows { bow.elapsed < 1000 }
 
 pub fn World.new(throws: Size = 0) -> World {
   claim result.game.throws == throws and result.game.flight is none and result.hand is :empty
@@ -34,6 +43,14 @@ pub fn World.set_hand(edit self, hand: Hand) {
   claim identical(self, World { ..old self, hand })
 
   @hand = hand
+}
+
+// Any bow that's under way plays out, so that nobody snaps upright.
+pub fn World.begin_bow(edit self, courtier: Courtier) {
+  claim identical(self, World { ..old self, bows: @bows })
+  claim @bows == old @bows + [Bow { courtier }]
+
+  @bows.push(Bow { courtier })
 }
 
 // Spreads the crowd to suit the window. That moves the courtiers, so it has to wait out a look.
@@ -95,6 +112,16 @@ pub fn World.advance(edit self, milliseconds: u16) -> Happening? {
     else => identical(@hand, old @hand)
   }
 
+  // Time makes nobody bow, and every bow keeps pace with it.
+  claim every bow in @bows {
+    any earlier in old @bows {
+      earlier.courtier == bow.courtier and earlier.elapsed + milliseconds == bow.elapsed
+    }
+  }
+
+  @bows = @bows
+    .filter(it => it.elapsed + milliseconds < bow_time)
+    .map(it => Bow { ..it, elapsed: it.elapsed + milliseconds })
   @seconds += F64(milliseconds) / 1000.0
   @seconds_since_landing += F64(milliseconds) / 1000.0
   if @hand is :pressing(held) { @hand = :pressing(held + milliseconds) }
@@ -132,10 +159,10 @@ pub fn World.fullness(self) -> F64 {
   F64(@game.filled()) + F64(@game.counted() - @game.filled()) * (@game.flight?.parting() else 0.0)
 }
 
-// The same world without its hops, its wobble or its drifting sky. The rice still flies.
+// The same world without its hops, its bows, its wobble or its drifting sky. The rice still flies.
 pub fn World.calmed(self) -> World {
   claim result.game == @game and identical(result.room, @room)
-  claim result.seconds == 0.0 and result.seconds_since_landing == 60.0
+  claim result.seconds == 0.0 and result.seconds_since_landing == 60.0 and result.bows.is_empty()
   claim if @hand is :empty { result.bounce.offset == 0.0 and result.sway.offset == 0.0 }
 
   still = World { game: @game, room: @room }

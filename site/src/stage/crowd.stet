@@ -1,9 +1,9 @@
 // Turns the court's places into points on the stage.
 import math { pi }
-import ../rules/court { Part, Round, Spot, Stance, stances, staring }
-import ../rules/world { Room, World }
+import ../rules/court { Courtier, Part, Round, Spot, Stance, stances, staring }
+import ../rules/world { Room, World, bow_time }
 import ./drift
-import ./geometry { Point, mix, ramp, scatter }
+import ./geometry { Point, ease, mix, ramp, scatter }
 
 pub const courtier_width = 60.0
 pub const courtier_height = 50.0
@@ -16,12 +16,14 @@ const giant_foot = 700.0
 const least_depth = 250.0
 
 // `foot` is the middle of the triangle's base, which is its top edge if it's upside down.
+// `bow` runs from 0 when they're upright to 1 when their head is lowest.
 pub data Figure {
   stance: Stance,
   foot: Point,
   size: F64 = 1.0,
   is_upside_down: Bool = false,
   hop: F64 = 0.0,
+  bow: F64 = 0.0,
 }
 
 // The point between the eyes.
@@ -59,7 +61,7 @@ pub fn figures(world: World) -> List<Figure> {
     :stacked(part) => in_giant(stance, part, world.room)
     :standing(spot) => {
       (foot, size) = on_ledge(spot, round, world.room)
-      Figure { stance, foot, size, hop: hop(world, stance, foot) }
+      Figure { stance, foot, size, hop: hop(world, stance, foot), bow: bow(world, stance.courtier) }
     }
   })
 
@@ -67,8 +69,8 @@ pub fn figures(world: World) -> List<Figure> {
   placed.sorted_by(figure => figure.foot.y)
 }
 
-// Neither the clock, the hand nor the flight can stir them, and World keeps the rest through a
-// look.
+// Neither the clock, the hand, the flight nor a greeting can stir them, and World keeps the rest
+// through a look.
 pub proof fn the_buried_keep_still(earlier: World, later: World) {
   require earlier.game.is_buried(), later.game.round() == earlier.game.round()
   require identical(later.room, earlier.room)
@@ -142,4 +144,15 @@ fn hop(world: World, stance: Stance, foot: Point) -> F64 {
   cheer = (2.0 * pi * progress).sin().abs() * mix(44.0, 10.0, progress)
   fidget = max((1.3 * world.seconds + 40.0 * temper).sin() - 0.98, 0.0) * 300.0
   cheer + fidget
+}
+
+// Someone who's greeted again while they're bowing goes as low as the deeper bow takes them.
+fn bow(world: World, courtier: Courtier) -> F64 {
+  claim if world.game.is_buried() { result == 0.0 }
+  claim if not world.bows.any(it => it.courtier == courtier) { result == 0.0 }
+
+  if world.game.is_buried() { return 0.0 }
+  own = world.bows.filter(it => it.courtier == courtier)
+  from_upright = own.map(it => min(it.elapsed, bow_time - it.elapsed)).max() else return 0.0
+  ease(ramp(F64(from_upright), 0.0, 250.0))
 }

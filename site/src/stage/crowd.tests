@@ -61,3 +61,32 @@ test "nobody stirs from the start of a look to its end" {
   expect world.let_go()
   while world.advance(100) != :landing { expect figures(world) == before }
 }
+
+fn bows(world: World) -> List<(Int, F64)> {
+  figures(world).filter(it => it.bow > 0.0).map(it => (Int(it.stance.courtier), it.bow)).sorted()
+}
+
+test "a bow plays out through a throw, another's bow and a second greeting" {
+  var world = fitted(0, 480.0)
+  world.begin_bow(27)
+  _ = world.advance(300)
+  world.begin_bow(3)
+  world.begin_bow(27)
+  world.set_hand(:dragging(30, 0.0))
+  expect world.let_go() and bows(world) == [(27, 1.0)]
+  _ = world.advance(500)
+  expect bows(world) == [(3, 1.0), (27, 1.0)]
+  _ = world.advance(300)
+  expect bows(world) == []
+}
+
+test "a bow that's begun as the palace is buried doesn't show in the first look" {
+  var world = fitted(30, 480.0)
+  world.set_hand(:dragging(5, 0.0))
+  expect world.let_go()
+  _ = world.advance(1300)
+  world.begin_bow(27)
+  _ = world.advance(200)
+  world.set_hand(:dragging(5, 0.0))
+  expect world.let_go() and world.game.is_look() and bows(world) == []
+}

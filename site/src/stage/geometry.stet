@@ -8,6 +8,11 @@ pub fn Point.toward(self, other: Point, share: F64) -> Point {
   Point(mix(@x, other.x, share), mix(@y, other.y, share))
 }
 
+// Turns it clockwise about the origin.
+pub fn Point.turned(self, angle: F64) -> Point {
+  Point(@x * angle.cos() - @y * angle.sin(), @x * angle.sin() + @y * angle.cos())
+}
+
 pub fn Point.distance_to(self, other: Point) -> F64 { (other.x - @x).hypot(other.y - @y) }
 
 pub const origin = Point(0.0, 0.0)

@@ -1,0 +1,65 @@
+// Who bows, and when. These tests read the canvas's pixels.
+import test_tabs { BrowserTab, TestColor, wait }
+import ./greetings { bashir, bashirs_words, by_day, dalia, everyone, greet, greeting, names }
+import ./looks { begin_look, colors, court_at, frame_of, outlines }
+import ./meetings { name_shown, press_face, watchers }
+import ./player { open_game }
+
+with test_tabs
+
+// Each courtier's hat, at a point that no fidget takes it away from.
+fn hats(tab: BrowserTab) -> List<TestColor> {
+  colors(tab, frame_of(tab), everyone.map(it => by_day(it).foot.moved(0.0, -57.0)))
+}
+
+fn bowing(tab: BrowserTab, upright: [TestColor]) -> List<Int> {
+  now = hats(tab)
+  everyone.filter(it => now[it] != upright[it])
+}
+
+test "only the friend who's greeted bows, for under a second, and not if less motion is asked for" {
+  set_time_limit(120s)
+  wants_calm = each(false, true)
+  tab = open_game(met: everyone)
+  tab.set_reduced_motion(wants_calm)
+  wait(100ms)
+  upright = hats(tab)
+  greet(tab, bashir)
+  wait(400ms)
+  expect bowing(tab, upright) == if wants_calm { [] } else { [bashir] }
+  wait(500ms)
+  expect bowing(tab, upright) == [] and greeting(tab) == bashirs_words
+}
+
+test "a stranger doesn't bow, and nor does a friend who's far from the press" {
+  set_time_limit(120s)
+  tab = open_game(met: [bashir])
+  upright = hats(tab)
+  greet(tab, dalia)
+  wait(400ms)
+  expect bowing(tab, upright) == []
+}
+
+test "a friend on the highest roof bows above the rice" {
+  set_time_limit(120s)
+  tab = open_game(square: 25, met: everyone)
+  friend = court_at(25, 480.0)[0]
+  hat = [friend.foot.moved(0.0, -57.0)]
+  upright = colors(tab, frame_of(tab), hat)
+  greet(tab, friend.stance.courtier)
+  wait(400ms)
+  expect colors(tab, frame_of(tab), hat) != upright and names(tab, friend.stance.courtier)
+}
+
+test "a friend who's greeted in a look gives their name, and keeps still" {
+  set_time_limit(120s)
+  square = each(32, 64)
+  tab = open_game(square: square, met: everyone)
+  begin_look(tab)
+  friend = watchers(tab, square)[0]
+  points = outlines([friend]) + [friend.face(), friend.foot.moved(0.0, -57.0)]
+  first_sight = colors(tab, frame_of(tab), points)
+  press_face(tab, friend)
+  wait(500ms)
+  expect name_shown(tab) != "" and colors(tab, frame_of(tab), points) == first_sight
+}
