@@ -2,6 +2,7 @@
 import storage
 import widgets/list_keys
 import ./rules/court { Courtier }
+import ./rules/game { gentlest_throw }
 import ./rules/hand { Hand }
 import ./rules/music { Note }
 import ./rules/world { World }
@@ -14,7 +15,7 @@ import ./stage/drift { Drift }
 import ./stage/picking
 
 // Only the pointer or the key that took hold of the board can move it or let it go.
-type Grip = pointer(id: Int, x: F64, y: F64) | key(name: Text)
+type Grip = pointer(id: Int, x: F64, y: F64, has_greeted: Bool) | key(name: Text)
 
 live muted = storage.slot("muted", false, shows_notice: false)
 pub live is_muted = @muted.value
@@ -69,32 +70,39 @@ pub fn close_book() { @is_book_open = false }
 
 pub fn grab(event: PointerEvent) {
   if event.button != 0 { return }
-  press_crowd(event)
+  has_greeted = press_crowd(event)
   if @grip is not none { return }
-  @grip = :pointer(event.id, event.x, event.y)
+  @grip = :pointer(event.id, event.x, event.y, has_greeted)
   session.set_hand(:dragging(0, 0.0))
 }
 
-fn press_crowd(event: PointerEvent) {
+// Returns whether that greeted a friend.
+fn press_crowd(event: PointerEvent) -> Bool {
+  claim if result { sound never called }
+
   shown = shown_world()
   camera = Camera { width: event.width, height: event.height }.following(shown)
   (figures, point) = (crowd.figures(shown), camera.point_at(event.x, event.y))
   if shown.game.is_buried() {
-    if picking.pressed(figures, point, camera.scale()) is some(watcher) { meet(watcher) }
-    return
+    watcher = picking.pressed(figures, point, camera.scale()) else return false
+    is_new = meet(watcher)
+    return shown.game.is_time_to_meet() and not is_new
   }
 
   (book, drift) = (session.guests.book, Drift(shown, camera))
-  friend = picking.pressed_friend(figures, book, drift, point, camera.scale()) else return
+  friend = picking.pressed_friend(figures, book, drift, point, camera.scale()) else return false
   session.greet(friend)
+  true
 }
 
-fn meet(watcher: Courtier) {
-  if session.meet(watcher) { sound(music.chime()) }
+fn meet(watcher: Courtier) -> Bool {
+  is_new = session.meet(watcher)
+  if is_new { sound(music.chime()) }
+  is_new
 }
 
 pub fn drag(event: PointerEvent) {
-  if @grip is some(:pointer(id, x, y)) and id == event.id {
+  if @grip is some(:pointer(id, x, y, _)) and id == event.id {
     (down, height) = (whole_pixels(event.y - y), whole_pixels(event.height))
     session.set_hand(Hand.dragged(down, event.x - x, height))
   }
@@ -103,7 +111,10 @@ pub fn drag(event: PointerEvent) {
 fn whole_pixels(length: F64) -> Int { length.round().to_int_clamped() }
 
 pub fn lift_pointer(event: PointerEvent) {
-  if @grip is some(:pointer(id, _, _)) and id == event.id { let_go() }
+  if @grip is some(:pointer(id, _, _, has_greeted)) and id == event.id {
+    // A greeting makes no sound, so its press doesn't twang unless it has become a pull.
+    let_go(is_silent: has_greeted and session.world.hand.pull() < gentlest_throw)
+  }
 }
 
 pub fn press_key(event: KeyEvent) {
@@ -113,7 +124,7 @@ pub fn press_key(event: KeyEvent) {
     " " | "ArrowDown" => hold(event)
     "ArrowLeft" => move_marker(event, :previous)
     "ArrowRight" => move_marker(event, :next)
-    "Enter" => if session.guests.marked(session.world.game) is some(watcher) { meet(watcher) }
+    "Enter" => if session.guests.marked(session.world.game) is some(watcher) { _ = meet(watcher) }
     else => return
   }
 }
@@ -145,9 +156,9 @@ pub fn lift_key(event: KeyEvent) {
   if @grip is some(:key(name)) and name == event.key { let_go() }
 }
 
-fn let_go() {
+fn let_go(is_silent: Bool = false) {
   @grip = none
-  sound(music.twang(session.world.game.filled(), session.world.hand.pull()))
+  if not is_silent { sound(music.twang(session.world.game.filled(), session.world.hand.pull())) }
 
   // A look should begin with the latest book, and an earlier save may have failed.
   session.share_book()

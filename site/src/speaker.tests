@@ -1,7 +1,8 @@
 import test_tabs { wait }
+import ./greetings { bashir, dalia, greet, hold_face, names }
 import ./looks { begin_look }
-import ./meetings { press_face, watchers }
-import ./player { fling, open_game }
+import ./meetings { name_shown, press_face, watchers }
+import ./player { canvas, fling, open_game }
 import ./rules/music
 
 data Listener { sounds: Int = 0, chimes: Int = 0, hushes: Int = 0 }
@@ -47,4 +48,29 @@ test "a first meeting chimes unless the page is muted, and a second never does" 
     press_face(tab, watchers(tab, 32)[0])
     expect Speaker.chimes == if is_muted { 0 } else { 1 }
   }
+}
+
+test "a greeting is silent even if the finger slips, but a pull or a poke elsewhere still twangs" {
+  set_time_limit(120s)
+  tab = open_game(met: [bashir])
+  for (pixels, sounds) in [(0.0, 0), (8.0, 0), (9.0, 3)] {
+    face = hold_face(tab, bashir)
+    expect names(tab, bashir)
+    tab.point_at(canvas(), face.x, face.y + pixels)
+    tab.pointer_up()
+    wait(1s)
+    expect Speaker.sounds == sounds
+  }
+
+  greet(tab, dalia)
+  expect Speaker.sounds == 4
+}
+
+test "a greeting in a look is silent too" {
+  set_time_limit(120s)
+  tab = open_game(square: 32, met: [bashir])
+  begin_look(tab)
+  before = Speaker.sounds
+  press_face(tab, watchers(tab, 32)[0])
+  expect name_shown(tab) == "Bashir" and Speaker.sounds == before
 }
