@@ -1,7 +1,9 @@
-import test_tabs { BrowserTab, css, wait }
+import test_tabs { BrowserTab, TestColor, css, wait }
+import ./greetings { everyone }
 import ./looks { begin_look }
 import ./meetings { press_face, watchers }
 import ./player { book_button, open_game, pull, total }
+import ./rules/cast { person }
 
 with test_tabs
 
@@ -27,6 +29,38 @@ test "the book has a portrait and words for someone met, and gives nobody else a
   places[0] = "Bashir Striker of the Gong Put it down for one minute."
   expect tab.texts(css(".book li")) == places and tab.count(css(".silhouette")) == 63
   expect tab.color_at(css(".book canvas"), 32.0, 40.0).a == 255
+  robe = tab.color_at(css(".book canvas"), 12.0, 62.0)
+  expect robe == TestColor { r: 0xe8, g: 0x44, b: 0x3c, a: 255 }
+}
+
+// The colors at some points beside each courtier's head.
+fn portraits(tab: BrowserTab, courtiers: [Int]) -> List<List<TestColor>> {
+  tab.click(css(".book-button"))
+  var found = List<List<TestColor>>()
+  for courtier in courtiers {
+    portrait = css("[aria-label='Portrait of {person(courtier).name}']")
+    var seen = List<TestColor>()
+    for (x, y) in [
+      (2, 2), (10, 3), (15, 7), (2, 13), (10, 11), (18, 15), (5, 21), (13, 24), (3, 36),
+    ] {
+      seen.push(tab.color_at(portrait, F64(x), F64(y)))
+    }
+
+    found.push(seen)
+  }
+
+  found
+}
+
+test "no two portraits are alike, and each is the same after a reload, whoever else is met" {
+  set_time_limit(240s)
+  tab = open_game(met: everyone)
+  first_sight = portraits(tab, everyone)
+  for i, portrait in first_sight { expect first_sight.find(portrait) == i }
+  tab.reload()
+  expect portraits(tab, everyone) == first_sight
+  tab.close()
+  expect portraits(open_game(met: [27]), [27]) == [first_sight[27]]
 }
 
 test "a flight goes on behind the book" {

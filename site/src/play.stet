@@ -158,7 +158,9 @@ pub fn lift_key(event: KeyEvent) {
 
 fn let_go(is_silent: Bool = false) {
   @grip = none
-  if not is_silent { sound(music.twang(session.world.game.filled(), session.world.hand.pull())) }
+  if not is_silent {
+    sound(music.twang(session.world.game.filled(), session.world.hand.pull()))
+  }
 
   // A look should begin with the latest book, and an earlier save may have failed.
   session.share_book()

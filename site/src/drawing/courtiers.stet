@@ -4,6 +4,7 @@ import ../rules/court { Courtier, first_head_part }
 import ../rules/guests { Honor }
 import ../stage/crowd { Figure, courtier_height, courtier_width }
 import ../stage/geometry { Point, both_sides, origin, scatter }
+import ./backdrops
 import ./garlands
 import ./paint { Paint }
 import ./pen { Pen }
@@ -41,6 +42,7 @@ pub fn draw_marker(pen: Pen, figure: Figure) {
 // Fills a square canvas.
 pub fn draw_portrait(context: CanvasRenderingContext2D, courtier: Courtier) {
   (pen, side) = (Pen(context, 0.0), F64(context.canvas.width))
+  pen.placed(Point(side / 2.0, side / 2.0), 0.0, side / 66.0, () => backdrops.draw(pen, courtier))
   pen.placed(Point(side / 2.0, side), 0.0, side / 66.0, () => {
     draw_body(pen, courtier, :garland, kick: 0.0, head: upright)
     draw_head(pen, courtier)

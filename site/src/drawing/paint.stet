@@ -23,6 +23,9 @@ pub table Paint  | by_day: u32 | by_lamplight: u32 {
   gold           | 0xf5a31a    | 0xf5ab2a
   dark_gold      | 0xd17d12    | 0xbb7424
   petal          | 0xffb3c7    | 0xffb3c7
+  lilac          | 0xbfa2e8    | 0xbfa2e8
+  leaf           | 0x9fd468    | 0x9fd468
+  cornflower     | 0x74aef0    | 0x74aef0
   radiance       | 0xfff09a    | 0xfff09a
   ink            | 0x10343f    | 0x0a1f29
   rice           | 0xfffdf6    | 0xfffdf6
