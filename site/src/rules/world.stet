@@ -34,6 +34,7 @@ pub type World {
 
 pub fn World.new(throws: Size = 0) -> World {
   claim result.game.throws == throws and result.game.flight is none and result.hand is :empty
+  claim result.bows.is_empty()
 
   World { game: Game(throws: throws) }
 }
@@ -71,6 +72,7 @@ pub fn World.let_go(edit self) -> Bool {
   claim if result { @game.flight == Flight { square: old @game.filled(), pull } }
   claim if not result { @game == old @game }
   claim @hand is :empty
+  claim @bows == old @bows
 
   // Letting go never adds a grain or moves a courtier.
   claim @game.counted() == old @game.counted() and @game.round() == old @game.round()
