@@ -43,44 +43,81 @@ It's written in Stet, whose pages are experimental. It needs Node 22.15 or later
 
 ## Its rules, and what's proved
 
+These limits apply to every rule below:
+
+- The proofs are about the game's rules, and about which code may call what. They rest on Stet's experimental model of a page.
+- Handling the browser's events and frames, painting the canvas, showing words on the page, and reading and writing the saves are only tested.
+- The proofs wouldn't catch new code in session.stet that replaces the game or the book by assigning to its var.
+- It isn't proved that the page never panics. A sum or an index that the compiler can't prove safe is checked at run time.
+
 **The count is exact through all sixty-four squares.**
-It's proved that each square holds twice the last, that the total is their sum, and that both are written with every digit right. It's proved that letting go leaves the count alone, that time never takes it back or skips a square, and that a flight is of the last filled square for as long as it's in the air. Putting that text on the page is only tested, by playing a whole game against doubling done digit by digit.
+
+- Proved: each square holds twice the last, the total is their sum, and both are written with every digit right. Letting go leaves the count alone, and time never takes it back or skips a square.
+- Only tested: that the page shows that count, through a whole game.
 
 **A harder pull always buys a longer look.**
-A pull is a whole percentage of the full stretch. It's proved that a longer hold, or a longer drag in the same window, never pulls less, and that 13 ms or 2 pixels more pulls harder, up to the full stretch. It's proved that letting go throws with just that pull, and that nothing done to the board can change a flight. It's proved that a harder pull keeps the rice overhead for strictly longer, even between different squares once the palace is buried. The proofs start from whole pixels and milliseconds. Getting those from the browser's events and frames is only tested, as is how long the palace shows on the canvas.
+
+- Proved: a longer hold, or a longer drag in the same window, never pulls less. Another 13 ms or 2 pixels pulls harder, up to the full stretch. Letting go throws with just that pull, and nothing done to the board changes a flight. A harder pull keeps the rice overhead for longer, even from a different square once the palace is buried.
+- Only tested: measuring the hold or the drag, and how long the palace shows.
 
 **Once buried, the courtiers move only while hidden.**
-It's proved that nobody then hops or bows, and that their points on the stage depend only on a numbered round and on how widely the crowd is spread. It's proved that neither time, the hand nor a new window size changes either of those during a look, that the round moves on after every look, and that no courtier is drawn while the rice is down. Painting them is only tested: each courtier's outline is compared through four looks, and each is found again after the window is widened or narrowed. That the resting rice covers the palace is only tested too.
+
+- Proved: during a look nobody hops, bows or changes place, whatever the clock, your hand or the window does. They take new places after every look, and none is drawn while the rice is down.
+- Only tested: that they're painted in those places, and that the resting rice covers the palace.
 
 **Each time, everyone is somewhere new, and more of them are looking at you.**
-It's proved that no courtier keeps a place from one round to the next, that no two share one, and that the stage is given just those courtiers and places. It's proved that each part in their arrangement that's watching goes on watching. For every look until the board is full, it's proved that more are watching than in the last, and that the plaque's words give the number of watchers who are placed on the stage. That different places are far apart is only tested, and so is that each watcher can be seen:
 
-- Staring faces are counted from pixels in all 32 looks, in three windows. In two of those the board is pulled right down.
-- It's proved that the board never sinks past its full stretch. That this keeps it and the hanging rice above every watcher's eyes is tested with generated pulls, flicks and pokes. Its cords pass behind the courtiers, and the eyes of those on the roofs are checked with it pulled to each side.
-- The plaque is measured against everyone's eyes in four looks, at 117 window sizes from 320 by 280 up, with the browser's usual text size. It has its hint then, and two of those looks are measured again with a name. With larger text it can cover a face in a very short window.
+- Proved: nobody keeps a place from one look to the next, and no two share one. Until the board is full, each look has more watchers than the last, and the plaque's words give their number.
+- Only tested: that different places are far apart, and that every watcher can be seen. Staring faces are counted in all 32 looks, in three windows. The board, its cords and the hanging rice are checked against the watchers' eyes. So is the plaque, in four looks at 117 window sizes from 320 by 280 up.
+- With enlarged text, the plaque can cover a face in a very short window.
 
 **The game and its save are replaced only on your say-so.**
-It's proved, for every handler and task, that the page starts over only after a yes to its question, or from the "Take the grain" button, which is offered only once a full board has been thrown. It's proved that it saves whenever the rice splits or lands, and otherwise only on starting over. It's proved that such a save is behind neither the count that's shown nor the save that it has just read, and that only the code for lifting a key or a pointer throws the rice. These proofs rest on Stet's experimental model of a page. They wouldn't catch new code in session.stet that assigns to its own var. Which events call that code is only tested, as are reading and writing the browser's storage, the notice of a failed save, reloading and two tabs. A save's range is checked when it's read, and a bad one gives a new game.
+
+- Proved: the page starts over only after a yes to its question, or from "Take the grain", which is offered only once a full board has been thrown. Only lifting a key or a pointer throws the rice. The page saves whenever the count grows or the rice lands. Unless you start over, what it saves is never behind the count that's shown or the save that it has just read.
+- Not proved: the save at the split once the board is full.
+- Only tested: reloading, two tabs, the notice of a failed save, and that a damaged save gives a new game.
+- There's one exception, because tabs share a save. A finished game that's left open can replace the save of a newer one, by a throw or by "Take the grain", with no question.
 
 **Saving the book never touches your saved rice.**
-It's proved that saving the book writes nothing to the storage except by `set_slot`, which is one line that sets the book's own slot. The proofs can't see which key a slot writes, so that line is taken on trust, as are the lines that set the slots for the rice and for muting. The compiler keeps each slot out of the others' files, and it's proved that neither save's key is passed to `Storage.set` by the other two. What would still get past is a second slot with that key, or `Storage.set_if_unchanged`, used in `set_slot`, `write_save` or `toggle_sound` itself. A test saves a book of every size, and reads the rice back each time.
+
+- Proved: saving the book writes to the storage only through one line, in `set_slot`, and never calls the code that saves the rice.
+- Taken on trust: that this line writes only the book. Likewise, that `write_save` writes only the rice, and `toggle_sound` only the muting. The proofs can't see which key those lines write.
+- Only tested: that the rice reads back unchanged after a book of each size is saved.
 
 **Greeting a friend never changes the book, the count or a flight.**
-It's proved that a greeting by day leaves all three as they were, and uses no storage. In a look it's a second meeting, which the next rule covers. It's proved that by day a press picks only a friend whose face is clear of the drift, that greeting them begins a bow for them alone, and that nothing else begins one. It's proved that a bow ends within a second of the game's clock, and that the calm picture has none. It's proved that a press that greets plays no sound as it goes down, and that a throw clears the greeting and a poke doesn't. Which friend a press means is only tested, as are where the drift lies, painting the bow, the plaque's words and the silence on letting go.
+
+- Proved: a greeting by day leaves all three as they were, and saves nothing. Only a friend can be greeted, only they begin a bow, and it ends within a second of the game's clock. A throw clears the greeting. In a look, a greeting is a second meeting, which the next rule covers.
+- Only tested: which friend a press greets, that a greeting is silent, that its words stay until the next greeting or throw, and that asking for less motion stops the bow.
+- That nobody under the rice is greeted isn't proved, and **it fails at squares 27 to 30,** just above the footer. REVIEWS.md has the case.
 
 **The book gains only someone who was looking at you when you picked them, and holds nobody twice.**
-It's proved that picking a courtier adds them exactly when they're a stranger, they're watching, and the buried palace's rice is between its split and its fall. It's proved that this adds nobody else, changes nothing in the game, and is followed by a save. The book has one place for each courtier, and only the handlers for a press and a key can pick anyone. Working out who a press or the marker means is only tested, as are the name, the chime, the glow, the garlands and the book's pages. Whoever is in the saved book is taken on trust.
+
+- Proved: only a press or a key picks anyone. That adds them just when they're a stranger, they count as watching, and the buried palace's rice is between its split and its fall. It adds nobody else, changes nothing in the game, and is followed by a save. Nobody can be in the book twice.
+- Only tested: that those who count as watching are the ones who stare at you, and who a press or the marker means. So are the name, the chime, the glow, the garlands and the book's pages.
+- Taken on trust: whoever is in the saved book.
 
 **Nobody leaves the book unless you say yes to "Start over".**
-It's proved, for every handler and task, that the page erases the book only after a yes. It's proved that a throw and a new game keep it. It's proved that taking in the saved book keeps everyone who's in either, unless the saved one has been erased since, and that every other save is of that joint book. As above, this wouldn't catch new code in session.stet that assigns to its own var. Writing the book as text, reading it back and hearing from other tabs are only tested.
+
+- Proved: the page erases the book only after a yes, and a throw keeps it. Joining a tab's book to the saved one keeps everyone in either, unless the saved one is marked as erased since. Apart from erasing it, a tab saves only that joint book.
+- Only tested: that "Take the grain" keeps the book, that everyone reaches the save and comes back from it, and that a meeting doesn't mark it as erased.
+- A saved book that can't be read counts as empty, with no notice. A tab that's still open puts its own back.
 
 **Everyone can be met.**
-It's proved that each courtier watches in a look before the one that fills the board, and in one of any two looks in a row once the giant is awake. It's proved that the plaque's words say "It knows you" just when the awake giant is in a look and they're told that the book was full at the throw. Telling them so, and the giant's garland, are only tested.
+
+- Proved: each courtier counts as watching in some look before the one that fills the board, and in one of any two looks in a row once the giant is awake.
+- Only tested: that the giant knows you, and wears its garland, in just the looks that begin with all 64 met.
 
 **Weight deepens the stretch and slows the wobble.**
-This is proved of the spring's two settings. Its motion is only tested.
 
-That the plaque hides none of the rice by day is only tested, on two squares at the same 117 window sizes, with a greeting and without. In the smallest of those, up to 561 by 320, a greeting can cover faces on the roofs. It's proved that no two portraits are given the same color and pattern, and that they look different is only tested. The rice's share of a look on a phone, the crowd's spacing there, the sun's fading, dropping a pull, muting, where the focus goes, the choice of notes, the count's fit on small screens and the plaque's comparisons of weight are only tested. No test hears the sound itself. It isn't proved that the page never panics, so a sum or an index that the compiler can't prove safe is checked at run time.
+- Proved: each square has a deeper full stretch and a longer wobble time than the last, and the board never sinks past its full stretch.
+- Only tested: how the board moves.
+
+**No two portraits are alike.**
+
+- Proved: no two backdrops have the same color and pattern.
+- Only tested: that the portraits look different.
+
+**The rest is only tested.** That includes the layout on phones and small screens, the sun's fading, dropping a pull, muting, where the focus goes and the plaque's comparisons of weight. The choice of notes is tested, but no test hears the sound. That the plaque hides no rice by day is tested on two squares, at the same 117 window sizes. In windows up to 561 by 320, a greeting can cover faces on the roofs.
 
 ## Where the brief was silent
 
