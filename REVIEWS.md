@@ -1,5 +1,66 @@
 # Reviews
 
+## 2027-01-08, a second review, of caf7865
+
+Three new bugs were found, and they're listed worst first. The code hasn't changed since the review below, and that review's bug is still there.
+
+To begin on square N, set `progress` in local storage to `{"throws":N-1}`.
+
+### Bug 1: after a pull that begins on "Take the grain", the space bar wipes the game
+
+**Input.** In a 1366 by 768 window, open a finished game, `{"throws":64}`. Press the mouse on "Take the grain", drag down 200 pixels, and let go over the picture. That isn't a click, so nothing happens, and the button shows no focus ring. Now hold the space bar and release it, to throw.
+
+**The right answer.** The rice is thrown, and the count stays 18,446,744,073,709,551,615. The player slid off the button, which declines it, and README.md says that the game and its save are replaced only on their say-so. The same steps from the "Start over" button do throw the rice.
+
+**What it did.** The game started over with no question. The count was 1, the save was `{"throws":0}`, and a reload didn't bring the game back. The book was kept, but the giant is 64 throws away again. A drag by touch doesn't lead to this.
+
+### Bug 2: on a narrow phone, the whole court jumps in the middle of a look
+
+**Input.** On a touch screen of 320 by 568, throw from square 57. In Chromium, turn on its emulation of a phone and of touch. With a mouse, the same window doesn't show it.
+
+**The right answer.** Once the rice is overhead, everyone stays where they are. The brief says that "once buried, the courtiers move only while hidden". README.md lets the view back away if the window changes, but here it doesn't change.
+
+**What it did.** As the grains split, the footer's buttons dropped to a row of their own, and the footer grew from 89 to 135 pixels. In one frame the picture shrank by a tenth, and all 36 watchers' faces jumped by 22 to 31 pixels, just as they could first be pressed. A face there is about 12 pixels wide. The footer stays that tall for the rest of the game.
+
+**How widely.** It's one look in a game. At the usual text size, the footer wraps by square 64 on screens up to 332 pixels wide. With the browser's text enlarged, it reaches ordinary phones:
+
+| Screen | Text | Throw from square | Faces jump by |
+|-|-|-|-|
+| 360 by 640 | 125% | 54 | 23 to 31 pixels |
+| 360 by 640 | 150% | 37 | 30 to 44 |
+| 390 by 664 | 150% | 47 | 25 to 39 |
+| 412 by 780 | 150% | 54 | 22 to 30 |
+
+### Bug 3: with less motion asked for, a press just after a landing jerks the rice
+
+**Input.** Ask for less motion, and at 1366 by 768 throw from square 60 with a drag of 200 pixels. About 0.3 seconds after the landing, press the picture, and hold the pointer still.
+
+**The right answer.** Nothing moves until the pointer does, which is what happens on a freshly loaded page. README.md says that with less motion "nothing hops, wobbles or drifts".
+
+**What it did.** The ring jumped down 30 pixels in one frame, with the rice around it, and slid back in about a tenth of a second. A press 1 second after the landing jumped it 19 pixels up, and one after 2 seconds, 12 down. It's up to 21 pixels after a throw from square 40, and 9 from square 10. Anyone who throws again promptly will meet it.
+
+### More for the owner to decide
+
+None of these is counted as a bug. Each was seen.
+
+1. **Should a failed "Start over" bring the book back?** With the browser made to refuse every write, sweep away a book of 64. The book empties and the notice shows, but at the next throw the button says "Met 64 of 64" again, with 3 grains. Storage that was merely full didn't do this.
+2. **May the notice of a failed save cover the count?** At 390 by 664 it hides the count and the footer's buttons, and at 844 by 340 half of the count. Once it's dismissed, the next throw that fails to save gives no notice.
+3. **Should clearing the site's storage erase the book?** With a game open, clear local storage from another tab. The book of 64 is written back at once. README.md says that an open tab puts its book back.
+
+### What was tried
+
+The built page was driven in Chromium, both in real time and with its frames stepped by hand. Nothing else went wrong in:
+
+- Touch screens, whose buttons are larger. Every look from square 32 to past the ending, on 17 screens, with the hint and with a name, had no watcher's eyes under the plaque or off the picture. On four screens with text at 125% and 150%, the plaque hid none either.
+- The sound, measured at its output, with the browser's rule against autoplay on. It starts by key and by touch, never neared clipping in 40 quick tries at meeting, and Mute cuts off the gongs.
+- Doubled clicks on "Start over" and the book's button, doubled taps on "Start over" in tiny windows, a held Enter, Tab during a held pull, and taking the grain by keyboard.
+- Leaving the page during a look and coming back by the Back button, with the book changed meanwhile.
+- The portraits in an open book, while another tab's meetings reorder it.
+- Whole throws from ten squares, in five windows from 300 by 1400 to 1720 by 360. No part of the canvas was left unpainted.
+- 100 throws in a row, over which memory stayed at about 7 MB. The save at the split on a full board, which isn't proved. Forced colors, and the tree that a screen reader is given.
+
+Not tried: other browsers, a real phone, a real screen reader, a real context menu, or hearing the sound.
+
 ## 2027-01-08, of f89a8de
 
 One bug was found.
