@@ -1,5 +1,5 @@
 // Which presses a button takes, and which it leaves to the board.
-import test_tabs { BrowserTab, wait }
+import test_tabs { BrowserTab, css, role, wait }
 import ./player { open_game, total }
 
 with test_tabs
@@ -37,4 +37,71 @@ test "a tap takes the grain" {
   tab = open_game(square: 65)
   tab.tap("Take the grain")
   expect total(tab) == "1"
+}
+
+// Starts a press on a button and declines it. Tab may have left the focus on some button before.
+fn decline(tab: BrowserTab, name: Str, focused: Str?, is_by_finger: Bool) {
+  if focused is some(earlier) { tab.focus(role(:button, earlier)) }
+  button = role(:button, name)
+  down = if tab.bounding_box(button).y < 200.0 { 150.0 } else { -150.0 }
+  if not is_by_finger { return slide_off(tab, button, down) }
+  tab.finger_down(button, 10.0, 10.0)
+  tab.finger_move(button, 10.0, 10.0 + down)
+  tab.finger_up()
+}
+
+// The buttons that can be pressed now, by name. They're found afresh, to include any new one.
+fn buttons_in(tab: BrowserTab, part: Str) -> List<Text> {
+  var names = List<Text>()
+  for word in tab.texts(css("{part} button:not([aria-label])")) { names.push(word) }
+  for i in 1..=tab.count(css("{part} button")) {
+    icon = css("{part} button[aria-label]:nth-of-type({i})")
+    if tab.count(icon) > 0 { names.push(tab.name_of(icon)) }
+  }
+
+  expect names.size == tab.count(css("{part} button"))
+  names
+}
+
+test "after any button is declined, the space bar takes hold of the board and presses nothing" {
+  set_time_limit(120s)
+  is_by_finger = each(false, true)
+  tab = open_game(square: 65)
+
+  // The notice of a failed save has a button too.
+  tab.set_storage_full(true)
+  tab.press("down")
+  wait(3s)
+  buttons = buttons_in(tab, "body")
+  expect buttons.has("Dismiss") and buttons.has("Take the grain")
+  for button in buttons {
+    for focused in [none, some(button), some("Take the grain")] {
+      decline(tab, button, focused, is_by_finger)
+      tab.key_down("space")
+      expect (button, tab.count(css("canvas.held"))) == (button, 1)
+      tab.press("escape")
+      tab.key_up("space")
+      expect buttons_in(tab, "body") == buttons and total(tab) == full_count
+    }
+  }
+}
+
+test "after a dialog's button is declined, no key presses one or reaches the board" {
+  set_time_limit(120s)
+  (opener, is_by_finger) = (each("Start over", "Met 0 of 64"), each(false, true))
+  tab = open_game(square: 65)
+  tab.click(opener)
+  wait(600ms)
+  buttons = buttons_in(tab, "dialog")
+  for button in buttons {
+    for focused in [none] + buttons.map(it => some(it)) {
+      decline(tab, button, focused, is_by_finger)
+      for key in ["space", "enter"] {
+        tab.key_down(key)
+        expect tab.count(css("canvas.held")) == 0
+        tab.key_up(key)
+        expect (button, tab.count(css("dialog[open]")), total(tab)) == (button, 1, full_count)
+      }
+    }
+  }
 }
