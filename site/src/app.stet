@@ -1,5 +1,6 @@
 import widgets/dialog
 import widgets/tooltips
+import ./buttons
 import ./controls { Controls }
 import ./courtyard { Courtyard }
 import ./guest_book { GuestBook }
@@ -58,7 +59,12 @@ claim never uses World.let_go except [play.lift_key, play.lift_pointer]
 claim never uses World.advance except [courtyard.animate]
 
 view Page() {
-  <main class="dark" on.keydown={play.press_key(event)} on.keyup={play.lift_key(event)}>
+  <main
+    class="dark"
+    on.keydown={play.press_key(event)}
+    on.keyup={play.lift_key(event)}
+    on.mount={buttons.keep_pointer_from_focusing()}
+  >
     <Plaque/>
     <Courtyard/>
     <footer>

@@ -7,8 +7,7 @@ import ./session
 pub view Controls() {
   live sound_label = if play.is_muted { "Unmute" } else { "Mute" }
 
-  // A click mustn't leave the focus on a button, or the space bar would press that again.
-  <div class="controls" on.mousedown={event.prevent_default()}>
+  <div class="controls">
     if session.world.game.is_buried() or not session.guests.book.is_empty() {
       <button
         class="ghost book-button"
