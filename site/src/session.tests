@@ -1,6 +1,7 @@
 import random
-import test_tabs { BrowserTab, css, open_tab, wait }
-import ./player { fling, open_game, total }
+import test_tabs { BrowserTab, css, open_blank_tab, open_tab, wait }
+import ./looks { colors, court_at, frame_of, outlines }
+import ./player { book_button, fling, open_game, pull, store_game, total }
 
 with test_tabs
 
@@ -169,4 +170,97 @@ test "if the game can't be saved, the player is told and can play on" {
   tab.set_storage_full(false)
   tap_and_land(tab)
   expect saved(tab) == save_of(6)
+}
+
+const full_count = "18,446,744,073,709,551,615"
+
+fn sweep(tab: BrowserTab) {
+  tab.click("Start over")
+  tab.click("Sweep it away")
+}
+
+test "a finished game in another tab gives way to the new one, and they then play separately" {
+  set_time_limit(120s)
+  a = open_game(square: 65, met: [1, 2, 3, 4, 5])
+  b = open_second_tab()
+  b.click("Take the grain")
+  expect total(a) == "1"
+  for _ in 0..3 { tap_and_land(b) }
+  tap_and_land(a)
+  expect (total(a), total(b)) == ("3", "15")
+  for tab in [a, b] {
+    tab.reload()
+    expect total(tab) == "15" and book_button(tab) == "Met 5 of 64"
+  }
+}
+
+// A browser of its own has no way to hear of another's saves.
+fn open_elsewhere(square: Int) -> BrowserTab {
+  tab = open_blank_tab(browser: "elsewhere")
+  store_game(tab, square)
+  tab.visit("/")
+  tab.set_frame_rate(10)
+  tab
+}
+
+fn copy_saves_unheard(from: BrowserTab, to: BrowserTab) {
+  for key in ["progress", "book"] {
+    to.store(:local, key, from.stored(:local, key), is_heard: false)
+  }
+}
+
+test "a tab that missed a new game takes it up at a landing, or in place of the grain" {
+  set_time_limit(120s)
+  (is_thrown, is_grain_taken) = each((true, false), (false, true), (true, true))
+  (a, b) = (open_game(square: 65), open_elsewhere(65))
+  b.click("Take the grain")
+  for _ in 0..3 { tap_and_land(b) }
+  copy_saves_unheard(b, a)
+  if is_thrown { a.press("down") }
+  wait(1s)
+  expect total(a) == full_count and saved(a) == saved(b)
+  if is_grain_taken { a.click("Take the grain") } else { wait(1500ms) }
+  expect total(a) == "15" and saved(a) == saved(b)
+  a.reload()
+  expect total(a) == "15"
+}
+
+test "a look plays out untouched before its tab takes up a new game" {
+  set_time_limit(120s)
+  a = open_game(square: 40)
+  b = open_second_tab()
+  (frame, edges) = (frame_of(a), outlines(court_at(40, 480.0)))
+  fling(a, 200.0)
+  wait(1s)
+  first_sight = colors(a, frame, edges)
+  sweep(b)
+  wait(3700ms)
+  expect colors(a, frame, edges) == first_sight
+
+  // It lands at 5,412 ms.
+  wait(700ms)
+  expect total(a) == "2,199,023,255,551"
+  wait(100ms)
+  expect total(a) == "1"
+  for tab in [a, b] {
+    tab.reload()
+    expect total(tab) == "1"
+  }
+}
+
+test "a pull is dropped when its tab takes up a new game" {
+  set_time_limit(120s)
+  (is_by_key, is_in_flight) = (each(false, true), each(false, true))
+  (a, b) = (open_game(square: 3), open_elsewhere(3))
+  sweep(b)
+  if is_in_flight { fling(a, 200.0) }
+  if is_by_key { a.key_down("space") } else { pull(a, 100.0) }
+  a.store(:local, "progress", saved(b))
+  wait(1s)
+  expect total(a) == "1" and a.count(css("canvas.held")) == 0
+  if is_by_key { a.key_up("space") } else { a.pointer_up() }
+  wait(1s)
+  expect total(a) == "1"
+  tap_and_land(a)
+  expect total(a) == "3"
 }
