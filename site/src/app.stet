@@ -20,14 +20,28 @@ with Speaker = WebAudio {}
 // These claims cover every handler and task, including any that's added later.
 
 // A game is thrown away only when the player says yes to that, or takes the grain that's offered.
+// The grain of an earlier game never replaces a newer one.
 claim before session.start_over() {
-  dialog.confirm returned true or Game.is_grain_offered returned true
+  dialog.confirm returned true
+    or (Game.is_grain_offered returned true and session.take_up_newer_game returned false)
 }
 
 claim never uses session.start_over except [controls.ask_to_start_over, plaque.Gift]
-claim never uses World.new except [session.start_over, session.saved_world]
 
-// The save changes only then, or as the rice splits or lands.
+claim never uses World.new except [
+  session.start_over,
+  session.saved_world,
+  session.take_up_newer_game,
+]
+
+// A tab takes up a newer game only while its rice is at rest, or in place of taking the grain.
+claim never uses session.take_up_newer_game except [
+  play.advance,
+  play.hear_of_save,
+  play.take_grain,
+]
+
+// The save changes only for a new game, or as the rice splits or lands.
 claim before session.write_save(_) { World.advance returned some(_) or World.new returned _ }
 
 claim never uses session.write_save except [session.start_over, session.save]

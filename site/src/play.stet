@@ -20,6 +20,8 @@ type Grip = pointer(id: Int, x: F64, y: F64, has_greeted: Bool) | key(name: Text
 live muted = storage.slot("muted", false, shows_notice: false)
 pub live is_muted = @muted.value
 
+live other_tabs = storage.watch(session.progress_key, on.outside_change: hear_of_save())
+
 var grip: Grip? = none
 
 // The book is a modal dialog, so no press or key reaches the game while it's open.
@@ -32,11 +34,29 @@ pub fn shown_world() -> World {
 }
 
 pub fn advance(milliseconds: u16) {
+  // Every landing looks for a newer game, and nothing earlier in a flight does.
+  claim after session.advance returned some(:landing) { session.take_up_newer_game called }
+  claim before session.take_up_newer_game() { session.advance returned some(:landing) }
+
   happening = session.advance(milliseconds) else return
   match happening {
     :split => sound(music.at_the_top(session.world.game))
-    :landing => sound(music.patter(session.square))
+    :landing => if not take_up_newer_game() { sound(music.patter(session.square)) }
   }
+}
+
+// A flight plays out first, and its landing looks at the save again.
+fn hear_of_save() {
+  claim before session.take_up_newer_game() { session.world.game.flight is none }
+
+  if session.world.game.flight is none { _ = take_up_newer_game() }
+}
+
+fn take_up_newer_game() -> Bool {
+  if not session.take_up_newer_game() { return false }
+  Speaker.hush()
+  lose_grip()
+  true
 }
 
 fn sound(notes: [Note]) {
@@ -58,7 +78,7 @@ pub fn start_over() {
 }
 
 pub fn take_grain() {
-  if session.world.game.is_grain_offered() { start_over() }
+  if session.world.game.is_grain_offered() and not take_up_newer_game() { start_over() }
 }
 
 pub fn open_book() {

@@ -93,15 +93,17 @@ test "taking the grain keeps the book, and only a yes to starting over erases it
   expect book_button(tab) == ""
 }
 
-test "starting over empties the book of a tab that's still open, which keeps its rice" {
+test "starting over empties the book of a tab that's still open, even in the middle of a look" {
   set_time_limit(120s)
   playing = open_game(square: 32, met: [1, 2])
   other = open_second_tab()
+  begin_look(playing)
   other.click("Start over")
   other.click("Sweep it away")
   other.close()
-  expect book_button(playing) == "Met 0 of 64" and total(playing) == "4,294,967,295"
-  begin_look(playing)
+  expect book_button(playing) == "Met 0 of 64" and total(playing) == "8,589,934,591"
   press_face(playing, watchers(playing, 32)[0])
   expect saved(playing) == book_of([27], edition: 1)
+  wait(5s)
+  expect book_button(playing) == "Met 1 of 64" and total(playing) == "1"
 }

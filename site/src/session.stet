@@ -13,13 +13,21 @@ import ./saved_book { book_key, read_book, write_book }
 // Nobody could throw this often in sixty years. It keeps a forged save from overflowing.
 const most_throws = 1_000_000_000
 
-data Progress { throws: Int = 0 } where 0 <= throws <= most_throws
+// No clock gets this far. It does the same for the time when a game began.
+const latest_beginning = 1_000_000_000_000_000
+
+// When the player began a game, in milliseconds, or 0 for the one that they were given. It tells
+// games apart and puts them in order. A count of them would start again if the save were lost.
+type Beginning = Int where 0 <= it <= latest_beginning
+
+data Progress { throws: Int = 0, began: Beginning = 0 } where 0 <= throws <= most_throws
 Progress is Json
 
 pub const progress_key = "progress"
 
 live progress = storage.slot(progress_key, Progress {})
 
+var began = read_save().began
 pub var world = saved_world()
 pub var guests = Guests(read_book())
 pub live square = @world.game.counted()
@@ -40,17 +48,45 @@ fn write_save(saved: Progress) {
   @progress.set(saved)
 }
 
-// Another tab may have got farther, and then it's that game that's kept.
+// Another tab may have begun a newer game or got farther in this one, and then that's what's kept.
 fn save() {
-  claim write_save called
-  claim before write_save(now) { last read_save returned was and now.throws >= was.throws }
+  claim write_save called or (last read_save returned was and was.began > @began)
+  claim before write_save(now) { now.began == @began }
+  claim before write_save(now) {
+    last read_save returned was
+      and (now.began > was.began or (now.began == was.began and now.throws >= was.throws))
+  }
 
   // A reload takes back neither the count nor the courtiers' moves, in any lifetime of play.
   claim before write_save(now) { Game(throws: now.throws).counted() >= @world.game.counted() }
   claim before write_save(now) { now.throws >= min(@world.game.throws, 1_000_000_000) }
 
-  throws = max(read_save().throws, @world.game.throws_seen())
-  write_save(Progress { throws: min(throws, most_throws) })
+  saved = read_save()
+  if saved.began > @began { return }
+  throws = max(if saved.began == @began { saved.throws } else { 0 }, @world.game.throws_seen())
+  write_save(Progress { throws: min(throws, most_throws), began: @began })
+}
+
+// If another tab has begun a newer game, opens that as a reload would, and returns true.
+pub fn take_up_newer_game() -> Bool {
+  claim never uses Storage except [Storage.get]
+  claim last read_save returned was and result == (was.began > old @began)
+  claim if result {
+    last read_save returned was and @began == was.began and @world.game == Game(throws: was.throws)
+  } else {
+    @began == old @began and identical(@world, old @world) and identical(@guests, old @guests)
+  }
+
+  claim if result {
+    last read_book returned was and @guests.book == (old @guests.book).merged(was)
+  }
+
+  saved = read_save()
+  if saved.began <= @began { return false }
+  @began = saved.began
+  @world = World(throws: saved.throws)
+  @guests = Guests(@guests.book.merged(read_book()))
+  true
 }
 
 // Gives this tab whoever is in the save, and the save whoever is in this tab.
@@ -167,9 +203,21 @@ pub fn advance(milliseconds: u16) -> Happening? {
 pub fn start_over() {
   claim before write_save(_) { @guests.book == old @guests.book }
 
+  // The new game is saved, and it's newer than this tab's and the saved one, whatever the clock
+  // says.
+  claim write_save called
+  claim before write_save(now) {
+    last read_save returned was
+      and now.throws == 0
+      and now.began == @began
+      and now.began >= min(max(was.began, old @began) + 1, 1_000_000_000_000_000)
+  }
+
+  newest = max(read_save().began, @began)
+  @began = min(max(Clock.now().ms(), newest + 1), latest_beginning)
   @world = World()
   @guests = Guests(@guests.book)
-  write_save(Progress {})
+  write_save(Progress { began: @began })
 }
 
 pub fn erase_book() {

@@ -7,7 +7,9 @@ with test_tabs
 
 fn saved(tab: BrowserTab) -> Text? { tab.stored(:local, "progress") }
 
-fn save_of(throws: Int) -> Text { "\{\"throws\":{throws}}" }
+pub fn saved_throws(tab: BrowserTab) -> Int {
+  json.parse(saved(tab) else return 0).at("throws").int()
+}
 
 pub fn open_second_tab() -> BrowserTab {
   tab = open_tab("/")
@@ -27,12 +29,12 @@ test "a reload takes back a throw that's still rising, and keeps one that has sp
   tab = open_game(square: 3)
   fling(tab, 200.0)
   wait(time)
-  expect total(tab) == in_the_air and saved(tab) == save_of(throws)
+  expect total(tab) == in_the_air and saved_throws(tab) == throws
   tab.reload()
   wait(1s)
   expect total(tab) == in_the_air
   tap_and_land(tab)
-  expect total(tab) == next and saved(tab) == save_of(throws + 1)
+  expect total(tab) == next and saved_throws(tab) == throws + 1
 }
 
 test "a reload during a look keeps the count, and the next look has more watchers" {
@@ -50,7 +52,7 @@ test "looks after the ending are saved too, so that a reload doesn't repeat one"
   tab = open_game(square: 65)
   fling(tab, 10.0)
   wait(2500ms)
-  expect saved(tab) == `{"throws":65}`
+  expect saved(tab) == `{"throws":65,"began":0}`
   tab.reload()
   expect tab.is_visible("Take the grain")
 }
@@ -107,7 +109,7 @@ test "whatever two tabs do, the save is the farthest that either has got since a
       }
     }
 
-    expect saved(tab) == save_of(farthest)
+    expect saved_throws(tab) == farthest
   }
 }
 
@@ -122,22 +124,24 @@ test "if two tabs have rice in the air at once, the farther is kept though it la
   fling(slow, 200.0)
   quick.press("down")
   wait(1s)
-  expect saved(quick) == `{"throws":10}`
+  expect saved_throws(quick) == 10
   wait(500ms)
-  expect saved(quick) == `{"throws":10}`
+  expect saved_throws(quick) == 10
   expect (total(slow), total(quick)) == ("1,023", "2,047")
 }
 
-test "starting over in one tab leaves the other's game and its flight alone" {
+test "starting over in one tab lets the other's flight play out, and doesn't save it" {
   set_time_limit(120s)
   playing = open_game(square: 3)
   other = open_second_tab()
   other.click("Start over")
   fling(playing, 200.0)
   other.click("Sweep it away")
-  expect saved(other) == `{"throws":0}`
-  wait(1s)
-  expect (total(playing), total(other)) == ("15", "1") and saved(other) == `{"throws":3}`
+  expect saved_throws(other) == 0
+  wait(700ms)
+  expect (total(playing), total(other)) == ("15", "1") and saved_throws(other) == 0
+  wait(300ms)
+  expect (total(playing), total(other)) == ("1", "1") and saved_throws(other) == 0
 }
 
 test "muting, a poke, a refused sweep and leaving don't touch the save" {
@@ -169,7 +173,7 @@ test "if the game can't be saved, the player is told and can play on" {
   expect total(tab) == "63" and not tab.has_text(css("body"), notice)
   tab.set_storage_full(false)
   tap_and_land(tab)
-  expect saved(tab) == save_of(6)
+  expect saved_throws(tab) == 6
 }
 
 const full_count = "18,446,744,073,709,551,615"
@@ -263,4 +267,48 @@ test "a pull is dropped when its tab takes up a new game" {
   expect total(a) == "1"
   tap_and_land(a)
   expect total(a) == "3"
+}
+
+test "a yes to starting over begins a new game, even over one that's dated in the future" {
+  set_time_limit(120s)
+  future = `{"throws":9,"began":9000000000000}`
+  (stale, other) = (open_game(square: 3), open_elsewhere(1))
+  stale.store(:local, "progress", future, is_heard: false)
+  other.store(:local, "progress", future)
+  expect (total(stale), total(other)) == ("7", "1,023")
+  sweep(stale)
+  other.store(:local, "progress", saved(stale))
+  expect (total(stale), total(other)) == ("1", "1")
+}
+
+test "a game that's begun after the save was lost is still newer than any before it" {
+  set_time_limit(120s)
+  (earlier, later) = (open_game(square: 65), open_elsewhere(65))
+  earlier.click("Take the grain")
+  tap_and_land(earlier)
+  later.click("Take the grain")
+  copy_saves_unheard(later, earlier)
+  tap_and_land(earlier)
+  expect total(earlier) == "1" and saved(earlier) == saved(later)
+}
+
+test "a new game that couldn't be saved plays on, and is saved at a later throw" {
+  set_time_limit(120s)
+  tab = open_game(square: 65)
+  tab.set_storage_full(true)
+  tab.click("Take the grain")
+  tap_and_land(tab)
+  expect total(tab) == "3" and saved_throws(tab) == 64
+  tab.set_storage_full(false)
+  tap_and_land(tab)
+  expect total(tab) == "7" and saved_throws(tab) == 2
+}
+
+test "a tab that takes up a game it had missed takes up the erased book too" {
+  set_time_limit(120s)
+  (a, b) = (open_game(square: 65, met: [1, 2]), open_elsewhere(65))
+  sweep(b)
+  copy_saves_unheard(b, a)
+  a.click("Take the grain")
+  expect total(a) == "1" and book_button(a) == ""
 }

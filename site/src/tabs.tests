@@ -1,8 +1,8 @@
 // Three tabs do things at random, and are compared with a plain model of the rules for the save.
-import json
 import random
 import test_tabs { BrowserTab, css, open_blank_tab, wait }
 import ./player { store_game }
+import ./session { saved_throws }
 
 with test_tabs
 
@@ -61,8 +61,6 @@ fn open_finished_game(browser: Str) -> BrowserTab {
   tab
 }
 
-fn saved_throws(text: Str?) -> Int { json.parse(text else return 0).at("throws").int() }
-
 const steps: List<Step> = [:throw, :throw, :throw, :take_grain, :start_over, :reload, :lose_save]
 
 test "whatever tabs do or miss, the save is the farthest that the newest game has got" {
@@ -78,7 +76,7 @@ test "whatever tabs do or miss, the save is the farthest that the newest game ha
     perform(tabs[actor], step)
     model.step(actor, step)
     text = tabs[actor].stored(:local, "progress")
-    expect (step, saved_throws(text)) == (step, model.saved.throws)
+    expect (step, saved_throws(tabs[actor])) == (step, model.saved.throws)
     for i, tab in tabs {
       if tab.stored(:local, "progress") != text {
         is_heard = rng.chance(0.4)
