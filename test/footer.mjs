@@ -60,6 +60,68 @@ async function throwWithLargeText(tab) {
   assert.deepEqual(await tab.run(measure), { picture: before.picture, hidden: [], total, buttons: 3 })
 }
 
+// Runs in the page. Shows each count that a look can, and then each label of the book's button. It
+// saves them as newer games and books from a frame, which the page hears as it would another tab.
+async function measureEveryLook() {
+  const frame = document.head.appendChild(document.createElement("iframe"))
+  const sights = []
+  let wake = () => {}
+  const observer = new MutationObserver(() => wake())
+  observer.observe(document.body, { subtree: true, childList: true, characterData: true })
+  const nextChange = () => new Promise(resolve => { wake = resolve })
+  async function show(key, value, selector, text) {
+    frame.contentWindow.localStorage[key] = JSON.stringify(value)
+    while (!document.querySelector(selector).textContent.includes(text)) await nextChange()
+    sights.push(measure())
+  }
+
+  for (let square = 32; square <= 64; square++) {
+    const game = { throws: square - 1, began: ++window.saves }
+    await show("progress", game, "#square", `Square ${square} of`)
+  }
+
+  for (const count of [1, 9, 10, 11, 44, 64, 0]) {
+    const book = { met: [...Array(count).keys()], edition: ++window.saves }
+    await show("book", book, ".book-button", `Met ${count} of`)
+  }
+
+  observer.disconnect()
+  frame.remove()
+  return sights
+}
+
+// These include both sides of each size at which the style sheet changes the footer.
+const windows = [
+  [320, 568], [332, 568], [360, 640], [390, 664], [412, 780], [480, 320], [560, 800], [561, 800],
+  [568, 320], [667, 375], [700, 900], [701, 900], [768, 1024], [844, 390], [900, 700], [901, 700],
+  [932, 430], [1024, 768], [1366, 768], [1920, 1080],
+]
+
+async function tryEveryScreen(tab) {
+  await tab.openGame(32)
+  await tab.run(`() => { window.measure = ${measure}; window.saves = 0 }`)
+
+  // Only the layout matters here, and painting is slow.
+  await tab.run(() => { window.requestAnimationFrame = () => 0 })
+  const faults = []
+  for (const [width, height] of windows) {
+    for (const textPercent of [100, 125, 150, 200]) {
+      for (const isTouch of [false, true]) {
+        await tab.setScreen({ width, height, textPercent, isTouch })
+        const sights = await tab.run(measureEveryLook)
+        const screen = `${width} by ${height}${isTouch ? " with touch" : ""} at ${textPercent}%`
+        const hidden = new Set(sights.flatMap(it => it.hidden))
+        if (new Set(sights.map(it => it.picture)).size > 1) faults.push(`${screen} jumps`)
+        if (hidden.size > 0) faults.push(`${screen} hides ${[...hidden].join(", ")}`)
+        if (sights.some(it => it.buttons !== 3)) faults.push(`${screen} lacks a button`)
+      }
+    }
+  }
+
+  assert(faults.length === 0, `${faults.length} faults:\n${faults.join("\n")}`)
+}
+
 await withTab(async tab => {
+  await tryEveryScreen(tab)
   await throwWithLargeText(tab)
 })
