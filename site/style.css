@@ -119,10 +119,18 @@ main > footer {
 
 .total { font: 1.1rem / 1.25 var(--font-heading) }
 
-.total strong {
+.total strong, .total::before {
   color: var(--rice);
+  font-weight: 700;
   font-size: min(2.4rem, 3.2vw);
 }
+
+/* The picture has what the footer leaves, so words that change in a look mustn't size the footer.
+   They lie over an unseen copy of the longest that they get. */
+[data-longest] { position: relative }
+[data-longest]::before { content: attr(data-longest); visibility: hidden }
+.total[data-longest]::after { content: " grains"; visibility: hidden }
+[data-longest] > span { position: absolute; inset: 0; align-content: center }
 
 .controls { display: flex; align-items: center }
 
@@ -301,6 +309,6 @@ main > footer {
     font-size: 3.6vw;
   }
 
-  .total strong { font-size: 4.8vw }
+  .total strong, .total::before { font-size: 4.8vw }
   #square { flex: 1; font-size: 2.9vw }
 }

@@ -82,7 +82,7 @@ view Page() {
     <Plaque/>
     <Courtyard/>
     <footer>
-      <Tally square={session.square}/>
+      <Tally square={session.square} is_buried={session.world.game.is_buried()}/>
       <Controls/>
     </footer>
     if play.is_book_open { <GuestBook/> }

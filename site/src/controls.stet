@@ -13,10 +13,11 @@ pub view Controls() {
         class="ghost book-button"
         aria-haspopup="dialog"
         data-tip="Guest book"
+        data-longest={book_label(courtier_count)}
         on.keydown={play.keep_key_for_button(event)}
         on.click={play.open_book()}
       >
-        "Met {session.guests.book.count()} of {courtier_count}"
+        <span>{book_label(session.guests.book.count())}</span>
       </button>
     }
     <button
@@ -40,6 +41,8 @@ pub view Controls() {
     </button>
   </div>
 }
+
+fn book_label(met: Int) -> Text { "Met {met} of {courtier_count}" }
 
 action ask_to_start_over() {
   skip if running
