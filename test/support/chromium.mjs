@@ -8,8 +8,8 @@ import { extname, join } from "node:path"
 
 const types = { ".html": "text/html", ".js": "text/javascript", ".css": "text/css" }
 
-// Chromium has no sandbox for root. It opens nothing here but our own site.
-const flagsForRoot = process.getuid() === 0 ? ["--no-sandbox"] : []
+// This is the setting that the page tests go by too.
+const sandboxFlags = process.env.STET_NO_BROWSER_SANDBOX === "1" ? ["--no-sandbox"] : []
 
 function serveSite(request, response) {
   const file = join(process.env.SITE, request.url === "/" ? "index.html" : request.url)
@@ -40,17 +40,19 @@ function connect(browser) {
 }
 
 export async function withTab(steps) {
-  const server = createServer(serveSite).listen(Number(process.env.PORT), "127.0.0.1")
+  const server = createServer(serveSite).listen(0, "127.0.0.1")
+  await once(server, "listening")
+  const origin = `http://127.0.0.1:${server.address().port}`
   const profile = mkdtempSync(join(tmpdir(), "rice-"))
   const browser = spawn(
     process.env.CHROME_PATH ?? process.env.CHROME ?? "chromium",
-    ["--headless", "--remote-debugging-pipe", `--user-data-dir=${profile}`, ...flagsForRoot],
+    ["--headless", "--remote-debugging-pipe", `--user-data-dir=${profile}`, ...sandboxFlags],
     { stdio: ["ignore", "ignore", "ignore", "pipe", "pipe"], timeout: 300_000 },
   )
   const [exit, command] = [once(browser, "exit"), connect(browser)]
   const stopped = exit.then(() => Promise.reject(new Error("Chromium stopped")))
   try {
-    await Promise.race([openTab(command).then(steps), stopped])
+    await Promise.race([openTab(command, origin).then(steps), stopped])
   } finally {
     command("Browser.close").catch(() => {})
     await exit
@@ -59,7 +61,7 @@ export async function withTab(steps) {
   }
 }
 
-async function openTab(command) {
+async function openTab(command, origin) {
   const { targetId } = await command("Target.createTarget", { url: "about:blank" })
   const { sessionId } = await command("Target.attachToTarget", { targetId, flatten: true })
   const send = (method, params) => command(method, params, sessionId)
@@ -79,7 +81,6 @@ async function openTab(command) {
   }
 
   async function openGame(square) {
-    const origin = `http://127.0.0.1:${process.env.PORT}`
     await send("Page.navigate", { url: `${origin}/licenses.txt` })
     await run(throws => {
       localStorage.clear()
