@@ -1,5 +1,5 @@
 // These tests read the canvas's pixels.
-import test_tabs { BrowserTab, TestColor, wait }
+import test_tabs { BrowserTab, TestColor, css, wait }
 import ./player { canvas, color, fling, is_rice, open_game, pull }
 import ./rules/world { World }
 import ./stage/crowd
@@ -185,4 +185,39 @@ test "the canvas's pixels are square, at any size and sharpness" {
       expect across.is_near(down, 0.005)
     }
   }
+}
+
+// A line of pixels down through the ring and the dunes, on a canvas of 1366 by 672.
+fn colors_through_the_ring(tab: BrowserTab) -> List<TestColor> {
+  var colors = List<TestColor>()
+  for y in 200..500 by 5 { colors.push(tab.color_at(canvas(), 683.0, F64(y))) }
+  colors
+}
+
+test "with less motion asked for, a press after a landing moves nothing until it pulls" {
+  set_time_limit(120s)
+  delay = each(300ms, 1s, 2s)
+  tab = open_game(square: 60)
+  tab.resize(1366, 768)
+  tab.set_reduced_motion(true)
+  fling(tab, 200.0)
+
+  // It lands at 5,412 ms.
+  wait(5500ms + delay)
+  at_rest = colors_through_the_ring(tab)
+  tab.point_at(canvas(), 480.0, 400.0)
+  tab.pointer_down()
+  tab.set_frame_rate(50)
+  for time in [20ms, 20ms, 460ms] {
+    wait(time)
+    expect colors_through_the_ring(tab) == at_rest
+  }
+
+  tab.set_frame_rate(4)
+  tab.point_at(canvas(), 480.0, 600.0)
+  wait(250ms)
+  expect colors_through_the_ring(tab) != at_rest
+  tab.pointer_up()
+  wait(6s)
+  expect tab.count(css(".filled")) == 62
 }
