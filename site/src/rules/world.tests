@@ -1,3 +1,6 @@
+import ./flight { Pull }
+import ./grains { Square }
+
 pub fn fitted(throws: Size, reach: F64, depth: F64 = 0.0) -> World {
   World { game: Game(throws: throws), room: Room { reach, depth } }
 }
@@ -21,4 +24,59 @@ test "a held board follows the hand" {
   var world = World { game: Game(), hand: :dragging(100, 0.0) }
   _ = world.advance(500)
   expect world.bounce.offset.is_near(103.0, 0.1)
+}
+
+type Frames = Int where 0 <= it <= 20
+type Move = drag(pull: Pull, across: i8) | hold_key | drop | let_go | pause(Frames)
+
+// Handles the board in any way, and then leaves it alone.
+fn handled(square: Square, moves: [Move]) -> World {
+  var world = World(throws: square - 1)
+  for move in moves {
+    match move {
+      :drag(pull, across) => world.set_hand(:dragging(pull, F64(across) / 40.0))
+      :hold_key => world.set_hand(:pressing(0))
+      :drop => world.set_hand(:empty)
+      :let_go => _ = world.let_go()
+      :pause(frames) => for _ in 0..frames { _ = world.advance(100) }
+    }
+  }
+
+  if world.hand is not :empty { _ = world.let_go() }
+  world
+}
+
+fn calm_board(world: World) -> (F64, F64) {
+  (world.calmed().bounce.offset, world.calmed().sway.offset)
+}
+
+test "with less motion, a hand that keeps still moves nothing, even through a landing" (
+  square: Square,
+  moves: List<Move>,
+) {
+  var world = handled(square, moves)
+  world.set_hand(:dragging(0, 0.0))
+  for _ in 0..120 {
+    expect calm_board(world) == (0.0, 0.0)
+    _ = world.advance(50)
+  }
+}
+
+test "with less motion, a pull starts as it would on a page that has just loaded" (
+  square: Square,
+  moves: List<Move>,
+  pull: Pull,
+  is_by_key: Bool,
+) {
+  var world = handled(square, moves)
+  var fresh = World { game: world.game }
+  hand: Hand = if is_by_key { :pressing(0) } else { :dragging(pull, 0.5) }
+  world.set_hand(hand)
+  fresh.set_hand(hand)
+  for _ in 0..30 {
+    expect calm_board(world) == calm_board(fresh)
+    _ = (world.advance(16), fresh.advance(16))
+  }
+
+  expect calm_board(world).0.is_near(stretch(world.game.filled(), world.hand.pull()), 15.0)
 }
