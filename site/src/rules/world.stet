@@ -26,9 +26,14 @@ pub type World {
   pub readonly seconds_since_landing: F64 = 60.0,
   pub readonly room: Room = Room {},
   pub readonly bows: List<Bow> = [],
+
+  // Where the hand alone has taken the board since it took hold, with no knock or wobble.
+  calm_bounce: Spring = Spring {},
+  calm_sway: Spring = Spring {},
 }
   // The board never sinks past its full stretch. Any lower, it would hang over those on the roofs.
   claim @bounce.offset <= F64(full_stretch(@game.filled()))
+  claim @calm_bounce.offset <= F64(full_stretch(@game.filled()))
   // Whoever bows is upright again within a second.
   claim every bow in @bows { bow.elapsed < 1000 }
 
@@ -41,8 +46,19 @@ pub fn World.new(throws: Size = 0) -> World {
 
 // Takes hold of the board, moves it or drops it. None of those throws anything.
 pub fn World.set_hand(edit self, hand: Hand) {
-  claim identical(self, World { ..old self, hand })
+  claim identical(self, World {
+    ..old self,
+    hand,
+    calm_bounce: @calm_bounce,
+    calm_sway: @calm_sway,
+  })
 
+  // With less motion, a hand always finds the board at rest.
+  claim if old @hand is :empty {
+    @calmed().bounce == Spring {} and @calmed().sway == Spring {}
+  }
+
+  if @hand is :empty { (@calm_bounce, @calm_sway) = (Spring {}, Spring {}) }
   @hand = hand
 }
 
@@ -146,11 +162,15 @@ fn World.move_board(edit self, milliseconds: Int) {
     @bounce.wobble(square, milliseconds)
     @sway.wobble(square, milliseconds)
   } else {
-    @bounce.follow(stretch(square, @hand.pull()), milliseconds)
-    @sway.follow(110.0 * @hand.lean(), milliseconds)
+    (down, across) = (stretch(square, @hand.pull()), 110.0 * @hand.lean())
+    @bounce.follow(down, milliseconds)
+    @sway.follow(across, milliseconds)
+    @calm_bounce.follow(down, milliseconds)
+    @calm_sway.follow(across, milliseconds)
   }
 
   @bounce.stop_at(F64(full_stretch(square)))
+  @calm_bounce.stop_at(F64(full_stretch(square)))
 }
 
 // How far along its arc the rice is, from 0 on the board to 1 at the top.
@@ -169,5 +189,5 @@ pub fn World.calmed(self) -> World {
 
   still = World { game: @game, room: @room }
   if @hand is :empty { return still }
-  World { ..still, hand: @hand, bounce: @bounce, sway: @sway }
+  World { ..still, hand: @hand, bounce: @calm_bounce, sway: @calm_sway }
 }
