@@ -105,6 +105,34 @@ test "nobody under the resting rice is greeted, but a friend on the highest roof
   expect names(tab, court[0].stance.courtier) and total(tab) == "33,554,431"
 }
 
+fn press_at(tab: BrowserTab, x: F64, y: F64) {
+  tab.point_at(canvas(), x, y)
+  tab.pointer_down()
+  tab.pointer_up()
+}
+
+test "a press on the rice just above the footer greets nobody" {
+  set_time_limit(120s)
+  square = each(27, 28, 29)
+  tab = open_game(square: square, met: everyone)
+  for (x, y) in [(300.0, 845.0), (480.0, 850.0), (700.0, 855.0)] { press_at(tab, x, y) }
+  expect greeting(tab) == ""
+  if square == 28 {
+    press_at(tab, 286.0, 330.0)
+    expect greeting(tab) == "Wen, Archivist. Has filed it under R."
+  }
+}
+
+test "someone in the front row is greeted while the rice that buried them is overhead" {
+  set_time_limit(120s)
+  tab = open_game(square: 28, met: everyone)
+  fling(tab, 200.0)
+  wait(1s)
+  press_at(tab, 668.0, 814.0)
+  wait(2s)
+  expect tab.count(css("header.twanging")) == 0 and greeting(tab) == bashirs_words
+}
+
 test "a friend who's uncovered by a throw can be greeted, and the flight lasts as long as ever" {
   set_time_limit(120s)
   is_greeted = each(true, false)
