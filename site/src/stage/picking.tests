@@ -113,3 +113,55 @@ test "a friend who's up to the neck in rice is picked by the face, and one who's
   expect pressed_friend([wading], whole_court(), drift, rice.moved(0.0, 20.0), 4.0) is none
   expect pressed_friend([sunk], whole_court(), drift, rice.moved(0.0, -15.0), 4.0) is none
 }
+
+type DaySquare = Int where 1 <= it <= 31
+type Side = Int where 200 <= it <= 2600
+
+// Presses as near to each face as the picture allows. This goes by the edges that are painted, and
+// not by `hides`, so as not to share its slips.
+fn expect_only_faces_that_show_are_greeted(take world: World, canvas: Camera) {
+  world.fit_crowd(canvas.room())
+  camera = canvas.following(world)
+  (crowd, drift) = (figures(world), Drift(world, camera))
+  showing = crowd
+    .filter(it => camera.top() <= it.face().y <= camera.bottom())
+    .filter(
+      it => it.face().y < drift.surface(it.face().x, 0.0).y
+        or drift.hem(it.face().x).y < it.face().y
+    )
+    .map(it => it.stance.courtier)
+  for figure in crowd {
+    courtier = figure.stance.courtier
+    press = Point(figure.face().x, min(figure.face().y, camera.bottom()))
+    picked = pressed_friend(crowd, Book.listing([courtier]), drift, press, camera.scale())
+    expect (picked == courtier) == showing.has(courtier)
+  }
+}
+
+test "under resting rice, a friend is greeted just when their face shows, in any window" (
+  width: Side,
+  height: Side,
+) {
+  for throws in 0..31 {
+    expect_only_faces_that_show_are_greeted(World(throws: throws), Camera {
+      width: F64(width),
+      height: F64(height),
+    })
+  }
+}
+
+test "in a throw by day, a friend is greeted just when their face shows, in any window" (
+  square: DaySquare,
+  width: Side,
+  height: Side,
+) {
+  var world = World(throws: square - 1)
+  world.set_hand(:dragging(5, 0.0))
+  expect world.let_go()
+  while world.advance(20) != :landing {
+    expect_only_faces_that_show_are_greeted(world, Camera {
+      width: F64(width),
+      height: F64(height),
+    })
+  }
+}
