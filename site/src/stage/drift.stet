@@ -22,8 +22,8 @@ pub fn level(fullness: F64) -> F64 {
 }
 
 // `crest` and `underside` are heights at its middle, and the crest is `droop` lower at the edges.
-// `dent` is how far the board has dragged it out of shape.
-pub data Drift { crest: F64, underside: F64, droop: F64, reach: F64, lift: F64, dent: Point }
+// `dent` is how far the board has dragged it out of shape, and `bottom` is where the picture ends.
+pub data Drift { crest: F64, underside: F64, droop: F64, reach: F64, bottom: F64, lift: F64, dent: Point }
 
 pub fn Drift.new(world: World, camera: Camera) -> Drift {
   (fullness, lift) = (world.fullness(), world.lift())
@@ -40,6 +40,7 @@ pub fn Drift.new(world: World, camera: Camera) -> Drift {
     underside: mix(camera.bottom() + 2.0, ceiling, lift),
     droop,
     reach: camera.reach() + 2.0,
+    bottom: camera.bottom(),
     lift,
     dent: Point(grip * world.sway.offset, grip * world.bounce.offset),
   }
@@ -60,8 +61,11 @@ pub fn Drift.hem(self, x: F64) -> Point {
 
 pub fn Drift.has_rice_at(self, x: F64) -> Bool { @surface(x, 0.0).y < @hem(x).y }
 
+// The rice goes on below the picture, though it's drawn no farther. So all that's clear of it is
+// what's above it, and what shows beneath it in a throw.
 pub fn Drift.hides(self, point: Point) -> Bool {
-  @surface(point.x, 0.0).y <= point.y <= @hem(point.x).y
+  shows_beneath = @hem(point.x).y < point.y <= @bottom
+  @surface(point.x, 0.0).y <= point.y and not shows_beneath
 }
 
 // This is 1 right above the hand, and fades to 0 on each side.
