@@ -23,7 +23,15 @@ pub fn level(fullness: F64) -> F64 {
 
 // `crest` and `underside` are heights at its middle, and the crest is `droop` lower at the edges.
 // `dent` is how far the board has dragged it out of shape, and `bottom` is where the picture ends.
-pub data Drift { crest: F64, underside: F64, droop: F64, reach: F64, bottom: F64, lift: F64, dent: Point }
+pub data Drift {
+  crest: F64,
+  underside: F64,
+  droop: F64,
+  reach: F64,
+  bottom: F64,
+  lift: F64,
+  dent: Point,
+}
 
 pub fn Drift.new(world: World, camera: Camera) -> Drift {
   (fullness, lift) = (world.fullness(), world.lift())
