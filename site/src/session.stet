@@ -13,7 +13,7 @@ import ./saved_book { book_key, read_book, write_book }
 // Nobody could throw this often in sixty years. It keeps a forged save from overflowing.
 const most_throws = 1_000_000_000
 
-// No clock gets this far. It does the same for the time when a game began.
+// No clock gets this far, so this too only keeps a forged save from overflowing.
 const latest_beginning = 1_000_000_000_000_000
 
 // When the player began a game, in milliseconds, or 0 for the one that they were given. It tells
@@ -191,6 +191,7 @@ pub fn greet(picked: Courtier) {
 
 pub fn advance(milliseconds: u16) -> Happening? {
   claim World.advance.calls.size == 1
+  claim last World.advance returned happened and result == happened
   claim before World.advance(_, passed) { passed == milliseconds }
   claim after World.advance returned some(_) { save called }
   claim if @world.game.counted() != old @world.game.counted() { save called }

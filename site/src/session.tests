@@ -312,3 +312,18 @@ test "a tab that takes up a game it had missed takes up the erased book too" {
   a.click("Take the grain")
   expect total(a) == "1" and book_button(a) == ""
 }
+
+test "a throw that couldn't be saved doesn't come back later to replace a new game" {
+  set_time_limit(120s)
+  (a, b) = (open_game(square: 3), open_elsewhere(3))
+  a.set_storage_full(true)
+  tap_and_land(a)
+  sweep(b)
+  a.set_storage_full(false)
+  a.store(:local, "progress", saved(b), is_heard: each(true, false))
+  a.hide()
+  wait(10s)
+  a.show()
+  a.reload()
+  expect total(a) == "1" and saved(a) == saved(b)
+}
