@@ -4,16 +4,14 @@ An elastic chessboard hangs across a palace courtyard, with one grain of rice on
 
 Drag down anywhere on the picture and let go. Or hold the space bar or the down arrow, and release it. Escape drops a pull, and so does leaving the window. When the board is full, throw once more.
 
+Sliding off a button declines it. The space bar then pulls the board, or presses nothing if a dialog is open. To press a button by key, reach it by Tab.
+
     stet run --watch    # serves the page
     stet prove          # proves its claims
-    stet test           # runs its tests, many of them in Chromium
+    stet test --scripts # runs its tests, many of them in Chromium
     stet release        # writes the site to site/dist
 
 It's written in Stet, whose pages are experimental. It needs Node 22.15 or later.
-
-## An open question
-
-**Should a friend bow in a look?** The ticket on greetings calls a repeated name a greeting, which would mean a bow. But the brief says that "once buried, the courtiers move only while hidden", and the ticket doesn't lift that. So the brief is kept: friends bow only by day, and in a look they give their name and keep still.
 
 ## Meeting the courtiers
 
@@ -39,7 +37,17 @@ It's written in Stet, whose pages are experimental. It needs Node 22.15 or later
 - Each portrait has a backdrop of its own, which is always the same.
 - Each meeting is saved at once, and saving the book never touches the saved rice. An old save has an empty book, and a damaged book costs no rice.
 - Tabs share the book, and each shows the others' meetings as they happen.
-- "Take the grain" keeps the book, and "Start over" erases it. **A tab that's still open then empties its book too,** and doesn't bring the old one back, unless the saved book has also been damaged. It keeps its own rice, and saves that again at its next throw.
+- "Take the grain" keeps the book, and "Start over" erases it. **A tab that's still open then empties its book too,** and doesn't bring the old one back, unless the saved book has also been damaged.
+
+## Tabs and the save
+
+- Tabs in the same game play separately, except for the book, and the one that has got farther is kept.
+- Once you begin a new game in any tab, no earlier game replaces its save. A yes to "Start over" always begins one, from any tab.
+- A tab that shows an earlier game takes up the saved one, as a reload would, once its rice is at rest. A flight plays out first, and any pull is then dropped. An open book or question stays open.
+- A tab that missed the news does so at its next landing. Its "Take the grain" does so at once, even in a look, and erases nothing.
+- The save says when its game began. One that doesn't say counts as the earliest game, and so does the game that a missing or damaged save gives. A tab that's still open on a later game replaces that at its next throw.
+- If the browser won't save, a notice says so, and play goes on. **That notice can cover the count,** and **a "Start over" that can't be saved may not last.**
+- A browser has no lock on its storage. If two tabs save within a few milliseconds, one save can be lost until that tab's next throw.
 
 ## Its rules, and what's proved
 
@@ -64,6 +72,7 @@ These limits apply to every rule below:
 
 - Proved: during a look nobody hops, bows or changes place, whatever the clock, your hand or the window does. They take new places after every look, and none is drawn while the rice is down.
 - Only tested: that they're painted in those places, and that the resting rice covers the palace.
+- Only tested: that the picture keeps its size and place through a look, and the whole count and every button show. That's tried with each count of a look and seven sizes of book, in 20 windows, with and without touch, and with text at 100% to 200%.
 
 **Each time, everyone is somewhere new, and more of them are looking at you.**
 
@@ -71,12 +80,13 @@ These limits apply to every rule below:
 - Only tested: that different places are far apart, and that every watcher can be seen. Staring faces are counted in all 32 looks, in three windows. The board, its cords and the hanging rice are checked against the watchers' eyes. So is the plaque, in four looks at 117 window sizes from 320 by 280 up.
 - With enlarged text, the plaque can cover a face in a very short window.
 
-**The game and its save are replaced only on your say-so.**
+**The game and its save are replaced only on your say-so, and never by an earlier game.**
 
-- Proved: the page starts over only after a yes to its question, or from "Take the grain", which is offered only once a full board has been thrown. Only lifting a key or a pointer throws the rice. The page saves whenever the count grows or the rice lands. Unless you start over, what it saves is never behind the count that's shown or the save that it has just read.
+- Proved: the page starts over only after a yes to its question, or from "Take the grain", which is offered only once a full board has been thrown, and begins a game only if it finds no newer one saved. Only lifting a key or a pointer throws the rice.
+- Proved: the page saves whenever the count grows or the rice lands, unless it finds a newer game saved. What it then saves is never behind the count that's shown, never an earlier game than the save that it has just read, and never behind that save in the same game. A new game is dated later than both the tab's and the saved one, short of a forged date some 30,000 years ahead.
+- Proved: a tab takes up the saved game only if that's newer, and writes nothing as it does. It looks for one at every landing, and otherwise only while its rice is at rest or when you take the grain.
 - Not proved: the save at the split once the board is full.
-- Only tested: reloading, two tabs, the notice of a failed save, and that a damaged save gives a new game.
-- There's one exception, because tabs share a save. A finished game that's left open can replace the save of a newer one, by a throw or by "Take the grain", with no question.
+- Only tested: that no key presses a button that you slid off. So are reloading, hearing of another tab's save, dropping the pull then, the notice of a failed save, and that a damaged save gives a new game. Three tabs that miss each other's saves are compared with a plain model.
 
 **Saving the book never touches your saved rice.**
 
@@ -88,7 +98,11 @@ These limits apply to every rule below:
 
 - Proved: a greeting by day leaves all three as they were, and saves nothing. Only a friend can be greeted, only they begin a bow, and it ends within a second of the game's clock. A throw clears the greeting. In a look, a greeting is a second meeting, which the next rule covers.
 - Only tested: which friend a press greets, that a greeting is silent, that its words stay until the next greeting or throw, and that asking for less motion stops the bow.
-- That nobody under the rice is greeted isn't proved, and **it fails at squares 27 to 30,** just above the footer. REVIEWS.md has the case.
+
+**Nobody under the rice is greeted.**
+
+- Proved: a press by day picks only a friend whose face the rice is reckoned not to hide.
+- Only tested: that reckoning. Every face is pressed in windows of random sizes, on each square at rest and all through a throw, and has to answer just when it's in the picture and clear of the rice.
 
 **The book gains only someone who was looking at you when you picked them, and holds nobody twice.**
 
@@ -112,6 +126,11 @@ These limits apply to every rule below:
 - Proved: each square has a deeper full stretch and a longer wobble time than the last, and the board never sinks past its full stretch.
 - Only tested: how the board moves.
 
+**With less motion asked for, nothing moves until you pull.**
+
+- Proved: the board that's worked out for less motion is at rest while nothing holds it, and at the moment that a hand takes hold.
+- Only tested: that it stays so while the hand keeps still, even through a landing, that a pull then goes as on a page that has just loaded, and that it's this board that's painted.
+
 **No two portraits are alike.**
 
 - Proved: no two backdrops have the same color and pattern.
@@ -129,14 +148,14 @@ These limits apply to every rule below:
 - A new place in the giant counts as somewhere new.
 - If the window changes during a look, the crowd waits until it's hidden to spread out or close up. Meanwhile the view backs away if it has to, to keep everyone in the picture.
 - Before the burial, the plaque slides out of sight for each throw, if the window leaves the rice no room to split beside it or below it.
+- From the burial on, the footer keeps room for the last square's count. On a narrow screen, or with enlarged text, it grows as that throw lands, and then not again.
 - During a look the plaque spreads sideways, and in a short window it drops its title, to keep clear of the roofs.
 - A court can't supply new watchers for ever. They grow from 1 to 48 over the board's second half, and one last pair of eyes opens when it's full. Later throws add no rice and no watchers.
-- A throw is saved as soon as its grains split. A reload before then takes it back, and a reload after that ends its look early. If the browser won't save, a notice says so, and play goes on.
-- Two tabs play separately, except for the book, and the game that has got farther is the one that's kept. Starting over erases the save, but a game that's still open in another tab saves itself again at its next throw.
+- A throw is saved as soon as its grains split. A reload before then takes it back, and a reload after that ends its look early.
 - If your system asks for less motion, the rice still flies, but nothing hops, wobbles or drifts.
 
 ## The code
 
-In site/src, rules/ is the game, stage/ works out where everything is, and drawing/ paints it. None of them has any vars or views. session.stet holds the game, its save and the book, saved_book.stet has the book's save, play.stet has the handlers, and app.stet has the claims about what any handler may do. The files beside them are the views and the speaker.
+In site/src, rules/ is the game, stage/ works out where everything is, and drawing/ paints it. None of them has any vars or views. session.stet holds the game, its save and the book, saved_book.stet has the book's save, play.stet has the handlers, and app.stet has the claims about what any handler may do. buttons.stet keeps a pointer from focusing a button. The files beside them are the views and the speaker. test/footer.mjs drives Chromium itself, since a page test can't enlarge the text.
 
 The page uses Stet's look, dialog, tooltips, list keys and icons. It leaves out the shortcuts widget, because a pull needs to know how long a key is held and when it's released. A name isn't a toast, which could cover a watcher, and a portrait isn't an avatar, which has only initials.
