@@ -11,7 +11,7 @@ Sliding off a button declines it. The space bar then pulls the board, or presses
     stet test --scripts # runs its tests, many of them in Chromium
     stet release        # writes the site to site/dist
 
-It's written in Stet, whose pages are experimental. It needs Node 22.15 or later.
+It's written in Stet, whose pages are experimental. It needs Node 22.15 or later. The page has been tried only in Chromium.
 
 ## Meeting the courtiers
 
@@ -78,7 +78,7 @@ These limits apply to every rule below:
 
 - Proved: nobody keeps a place from one look to the next, and no two share one. Until the board is full, each look has more watchers than the last, and the plaque's words give their number.
 - Only tested: that different places are far apart, and that every watcher can be seen. Staring faces are counted in all 32 looks, in three windows. The board, its cords and the hanging rice are checked against the watchers' eyes. So is the plaque, in four looks at 117 window sizes from 320 by 280 up.
-- With enlarged text, the plaque can cover a face in a very short window.
+- With enlarged text, the plaque can cover a face in a very short window. At 568 by 320 with text at 150%, the buried palace's plaque runs off the right edge.
 
 **The game and its save are replaced only on your say-so, and never by an earlier game.**
 
