@@ -1,6 +1,10 @@
 import test_tabs { BrowserTab, css, wait }
-import ./player { canvas, fling, open_game, pull, total }
 import ./rules/grains { double_on_paper }
+import ./stage/geometry { Point }
+import ./testing/picture { canvas }
+import ./testing/player {
+  caption, fling, hold_at, make_frames_cheap, open_game, pull, sweep, total,
+}
 
 with test_tabs
 
@@ -115,8 +119,7 @@ test "starting over asks first, and then ends even a flight" {
   expect total(tab) == "1,099,511,627,775"
 
   fling(tab, 200.0)
-  tab.click("Start over")
-  tab.click("Sweep it away")
+  sweep(tab)
   wait(6s)
   expect total(tab) == "1"
   tab.reload()
@@ -125,8 +128,7 @@ test "starting over asks first, and then ends even a flight" {
 
 test "the space bar pulls the board again after starting over" {
   tab = open_game(square: 5)
-  tab.click("Start over")
-  tab.click("Sweep it away")
+  sweep(tab)
   wait(200ms)
   tab.press("space")
   wait(1s)
@@ -142,13 +144,10 @@ test "the space bar on a button presses it, and leaves the board alone" {
   expect total(tab) == "7"
 }
 
-fn caption(tab: BrowserTab) -> Text { tab.texts(css("header p")).join("") }
-
 test "a whole game shows every count exactly, and ends with a grain for the next" {
   set_time_limit(300s)
   tab = open_game()
-  tab.resize(400, 400)
-  tab.set_frame_rate(4)
+  make_frames_cheap(tab)
   var here = "1", in_all = "1"
   for square in 2..=64 {
     tab.press("space")
@@ -217,8 +216,7 @@ test "a drag throws by where it ends, and a short window needs less of one" {
 
   // This canvas is 400 pixels tall, so these are pulls of 25, 50 and 100.
   for (pixels, frames) in [(30.0, 28), (60.0, 37), (120.0, 55)] {
-    tab.point_at(canvas(), 300.0, 200.0)
-    tab.pointer_down()
+    hold_at(tab, Point(300.0, 200.0))
     tab.point_at(canvas(), 300.0, 390.0)
     tab.point_at(canvas(), 450.0, 200.0 + pixels)
     tab.pointer_up()
@@ -229,8 +227,7 @@ test "a drag throws by where it ends, and a short window needs less of one" {
 test "the board still throws after some random fumbling" {
   set_time_limit(240s)
   tab = open_game(square: each(2, 32))
-  tab.resize(400, 400)
-  tab.set_frame_rate(4)
+  make_frames_cheap(tab)
   tab.run_random_steps(25)
   tab.press("escape")
   wait(6s)

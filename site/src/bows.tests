@@ -1,9 +1,10 @@
 // Who bows, and when. These tests read the canvas's pixels.
 import test_tabs { BrowserTab, TestColor, wait }
-import ./greetings { bashir, bashirs_words, by_day, dalia, everyone, greet, greeting, names }
-import ./looks { begin_look, colors, court_at, frame_of, outlines }
-import ./meetings { name_shown, press_face, watchers }
-import ./player { open_game }
+import ./testing/picture { by_day, colors, court_at, frame_of, outlines, watchers }
+import ./testing/player {
+  bashir, bashirs_words, begin_look, dalia, everyone, greet, greeting, name_shown, names, open_game,
+  press_face,
+}
 
 with test_tabs
 

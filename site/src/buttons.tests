@@ -1,10 +1,8 @@
 // Which presses a button takes, and which it leaves to the board.
 import test_tabs { BrowserTab, css, role, wait }
-import ./player { open_game, total }
+import ./testing/player { full_count, open_game, total }
 
 with test_tabs
-
-const full_count = "18,446,744,073,709,551,615"
 
 // Presses the mouse on a button, drags it `down` pixels, and lets go.
 fn slide_off(tab: BrowserTab, button: Str, down: F64) {

@@ -1,13 +1,27 @@
 // These tests read the canvas's pixels.
 import test_tabs { BrowserTab, TestColor, css, wait }
-import ./player { canvas, color, fling, is_rice, open_game, pull }
 import ./rules/world { World }
 import ./stage/crowd
+import ./stage/geometry { Point }
+import ./testing/picture { canvas }
+import ./testing/player { fling, hold_at, open_game, pull }
 
 with test_tabs
 
 const lamplit_window = 0xffc94a
 const white = 0xfffdf6
+
+// The color at a point on the stage, as it shows when the camera is level.
+fn color(tab: BrowserTab, x: F64, y: F64) -> Int {
+  pixel = tab.color_at(canvas(), 480.0 + x, y)
+  (pixel.r << 16) | (pixel.g << 8) | pixel.b
+}
+
+// Rice and its shadows are the only things that are pale in all three channels.
+fn is_rice(tab: BrowserTab, x: F64, y: F64) -> Bool {
+  pixel = tab.color_at(canvas(), 480.0 + x, y)
+  pixel.r > 215 and pixel.g > 200 and pixel.b > 170
+}
 
 fn shows_lit_palace(tab: BrowserTab) -> Bool { color(tab, -316.0, 395.0) == lamplit_window }
 
@@ -205,8 +219,7 @@ test "with less motion asked for, a press after a landing moves nothing until it
   // It lands at 5,412 ms.
   wait(5500ms + delay)
   at_rest = colors_through_the_ring(tab)
-  tab.point_at(canvas(), 480.0, 400.0)
-  tab.pointer_down()
+  hold_at(tab, Point(480.0, 400.0))
   tab.set_frame_rate(50)
   for time in [20ms, 20ms, 460ms] {
     wait(time)

@@ -1,41 +1,15 @@
 // What those who've been met look like. These tests read the canvas's pixels.
 import test_tabs { BrowserTab, TestColor, wait }
-import ./looks { begin_look, colors, court_at, frame_of, has_clear_eyes, outlines }
-import ./meetings { press_face, watchers }
-import ./player { open_game }
 import ./stage/crowd { Figure }
-import ./stage/geometry { Point }
+import ./testing/picture {
+  colors, court_at, frame_of, garlanded, giant_has_garland, has_clear_eyes, has_garland, outlines,
+  watchers,
+}
+import ./testing/player { begin_look, everyone, open_game, press_face, sweep }
 
 with test_tabs
 
-pub const marigold = TestColor { r: 0xff, g: 0xd2, b: 0x3f, a: 255 }
 const radiance = TestColor { r: 0xff, g: 0xf0, b: 0x9a, a: 255 }
-const petal = TestColor { r: 0xff, g: 0xb3, b: 0xc7, a: 255 }
-
-fn has_garland(tab: BrowserTab, figure: Figure) -> Bool {
-  flowers: List<(F64, F64)> = if figure.stance.place is :standing(_) {
-    [(-17.0, -23.0), (-11.3, -18.6), (-5.7, -15.9), (0.0, -15.0), (11.3, -18.6), (17.0, -23.0)]
-  } else {
-    down = if figure.is_upside_down { 30.5 } else { -30.5 }
-    [-6.0, 0.0, 6.0].map(right => (right, down))
-  }
-
-  seen = colors(tab, frame_of(tab), flowers.map(it => figure.foot.moved(it.0, it.1)))
-  seen.has(petal) and seen.has(marigold)
-}
-
-pub fn garlanded(tab: BrowserTab, square: Int) -> List<Int> {
-  var found = List<Int>()
-  for figure in court_at(square, 480.0) {
-    if has_garland(tab, figure) { found.push(figure.stance.courtier) }
-  }
-
-  found.sorted()
-}
-
-pub fn giant_has_garland(tab: BrowserTab) -> Bool {
-  colors(tab, frame_of(tab), [Point(0.0, 356.0)]) == [petal]
-}
 
 fn glows(tab: BrowserTab, figure: Figure) -> Bool {
   colors(tab, frame_of(tab), [figure.foot.moved(-12.0, -20.0)]) == [radiance]
@@ -65,15 +39,14 @@ test "friends wear their garlands by day in the next game, until it's swept away
   tab.click("Take the grain")
   wait(200ms)
   expect garlanded(tab, 1) == friends
-  tab.click("Start over")
-  tab.click("Sweep it away")
+  sweep(tab)
   wait(200ms)
   expect garlanded(tab, 1) == []
 }
 
 test "the giant's garland waits until it's awake, and no garland touches anyone's eyes" {
   set_time_limit(180s)
-  tab = open_game(square: 63, met: List.filled_by(64, it => it))
+  tab = open_game(square: 63, met: everyone)
   begin_look(tab)
   expect not giant_has_garland(tab) and tab.is_visible("48 of them are looking at you.")
   wait(4s)

@@ -1,48 +1,17 @@
 // Greeting a friend by day, on the page.
 import test_tabs { BrowserTab, css, wait }
-import ./looks {
-  begin_look, bridge, court_at, frame_of, heights, plaque_hides_rice, thrown, widths,
-}
-import ./meetings { plaque_lines }
-import ./player { book_button, canvas, fling, open_game, total }
-import ./rules/cast { person }
 import ./rules/world { World }
-import ./session { open_second_tab }
-import ./stage/crowd { Figure }
 import ./stage/geometry { Point }
+import ./testing/picture { bridge, by_day, canvas, court_at, face_by_day, frame_by_day }
+import ./testing/player {
+  bashir, bashirs_words, begin_look, book_button, dalia, everyone, fling, greet, greeting, hold_at,
+  names, open_game, open_second_tab, plaque_lines, press_at, sweep, total,
+}
+import ./looks { heights, plaque_hides_rice, thrown, widths }
 
 with test_tabs
 
-pub const everyone = List.filled_by(64, it => it)
-pub const bashir = 27
-pub const dalia = 3
-pub const bashirs_words = "Bashir, Striker of the Gong. Put it down for one minute."
 const first_line = "Pull the board down and let go. Or hold the space bar, and release it."
-
-pub fn by_day(courtier: Int, reach: F64 = 480.0) -> Figure {
-  court_at(1, reach).filter(it => it.stance.courtier == courtier)[0]
-}
-
-// Holds the pointer down `right` pixels from the middle of a face, and gives where that is.
-pub fn hold_face(tab: BrowserTab, courtier: Int, right: F64 = 0.0) -> Point {
-  frame = frame_of(tab, sky: 0.85)
-  at = frame.pixel(bridge(by_day(courtier, reach: frame.reach()))).moved(right, 0.0)
-  tab.point_at(canvas(), at.x, at.y)
-  tab.pointer_down()
-  at
-}
-
-pub fn greet(tab: BrowserTab, courtier: Int, right: F64 = 0.0) {
-  _ = hold_face(tab, courtier, right: right)
-  tab.pointer_up()
-}
-
-// What the plaque has below its own line.
-pub fn greeting(tab: BrowserTab) -> Text { plaque_lines(tab)[1..].join("") }
-
-pub fn names(tab: BrowserTab, courtier: Int) -> Bool {
-  greeting(tab).starts_with("{person(courtier).name}, ")
-}
 
 test "a press on a friend adds their words to the plaque, and changes neither count nor book" {
   set_time_limit(120s)
@@ -71,9 +40,10 @@ test "on a phone, a press 20 pixels from a friend's face greets them, and one 60
   tab = open_game(met: [bashir])
   tab.resize(390, 800)
   wait(100ms)
-  greet(tab, bashir, right: side * 60.0)
+  face = face_by_day(tab, bashir)
+  press_at(tab, face.moved(side * 60.0, 0.0))
   expect greeting(tab) == ""
-  greet(tab, bashir, right: side * 20.0)
+  press_at(tab, face.moved(side * 20.0, 0.0))
   expect greeting(tab) == bashirs_words
 }
 
@@ -81,7 +51,8 @@ test "a second greeting replaces the first, and its press can become the throw t
   set_time_limit(120s)
   tab = open_game(met: everyone)
   greet(tab, bashir)
-  face = hold_face(tab, dalia)
+  face = face_by_day(tab, dalia)
+  hold_at(tab, face)
   expect plaque_lines(tab) == [first_line, "Dalia, Head Cook. Had been planning noodles."]
   tab.point_at(canvas(), face.x, face.y + 60.0)
   tab.pointer_up()
@@ -95,9 +66,7 @@ test "nobody under the resting rice is greeted, but a friend on the highest roof
   court = court_at(25, 480.0)
   buried = court.filter(it => it.foot.y > 610.0).map(it => bridge(it))
   for i in 0..buried.size by 8 {
-    tab.point_at(canvas(), 480.0 + buried[i].x, max(buried[i].y, 610.0))
-    tab.pointer_down()
-    tab.pointer_up()
+    press_at(tab, Point(480.0 + buried[i].x, max(buried[i].y, 610.0)))
   }
 
   expect greeting(tab) == ""
@@ -105,20 +74,14 @@ test "nobody under the resting rice is greeted, but a friend on the highest roof
   expect names(tab, court[0].stance.courtier) and total(tab) == "33,554,431"
 }
 
-fn press_at(tab: BrowserTab, x: F64, y: F64) {
-  tab.point_at(canvas(), x, y)
-  tab.pointer_down()
-  tab.pointer_up()
-}
-
 test "a press on the rice just above the footer greets nobody" {
   set_time_limit(120s)
   square = each(27, 28, 29)
   tab = open_game(square: square, met: everyone)
-  for (x, y) in [(300.0, 845.0), (480.0, 850.0), (700.0, 855.0)] { press_at(tab, x, y) }
+  for (x, y) in [(300.0, 845.0), (480.0, 850.0), (700.0, 855.0)] { press_at(tab, Point(x, y)) }
   expect greeting(tab) == ""
   if square == 28 {
-    press_at(tab, 286.0, 330.0)
+    press_at(tab, Point(286.0, 330.0))
     expect greeting(tab) == "Wen, Archivist. Has filed it under R."
   }
 }
@@ -128,7 +91,7 @@ test "someone in the front row is greeted while the rice that buried them is ove
   tab = open_game(square: 28, met: everyone)
   fling(tab, 200.0)
   wait(1s)
-  press_at(tab, 668.0, 814.0)
+  press_at(tab, Point(668.0, 814.0))
   wait(2s)
   expect tab.count(css("header.twanging")) == 0 and greeting(tab) == bashirs_words
 }
@@ -170,13 +133,12 @@ test "a greeting outlasts a miss and the book, but not starting over in this tab
   tab.click("Close")
   expect greeting(tab) == bashirs_words
   sweeper = if each(true, false) { tab } else { open_second_tab() }
-  sweeper.click("Start over")
-  sweeper.click("Sweep it away")
+  sweep(sweeper)
   expect greeting(tab) == ""
 }
 
 fn plaque_hides_a_face(tab: BrowserTab) -> Bool {
-  (frame, plaque) = (frame_of(tab, sky: 0.85), tab.bounding_box(css("header")))
+  (frame, plaque) = (frame_by_day(tab), tab.bounding_box(css("header")))
   faces = court_at(1, frame.reach()).map(it => frame.pixel(bridge(it)))
   faces.any(it => plaque.x < it.x < plaque.x + plaque.width and it.y < plaque.y + plaque.height)
 }

@@ -1,9 +1,7 @@
 import test_tabs { BrowserTab, TestColor, css, wait }
-import ./greetings { everyone }
-import ./looks { begin_look }
-import ./meetings { press_face, watchers }
-import ./player { book_button, open_game, pull, total }
 import ./rules/cast { person }
+import ./testing/picture { watchers }
+import ./testing/player { begin_look, book_button, everyone, open_game, press_face, pull, total }
 
 with test_tabs
 

@@ -1,53 +1,17 @@
 // What can be seen of the court and the rice during a throw, in windows of many shapes.
-import math { tau }
-import test_tabs { BoundingBox, BrowserTab, TestColor, css, wait }
-import ./player { canvas, open_game, store_game }
-import ./rules/world { World, fitted }
-import ./stage/crowd { Figure, figures }
+import test_tabs { BrowserTab, css, wait }
+import ./rules/world { World }
+import ./stage/crowd { Figure }
 import ./stage/geometry { Point }
 import ./stage/heaps { helpings }
 import ./stage/sheet { Sheet }
+import ./testing/picture {
+  Frame, bridge, canvas, colors, court_at, frame_by_day, frame_of, has_clear_eyes, outlines,
+}
+import ./testing/player { begin_look, hold_at, open_game }
+import ./testing/saves { store_game }
 
 with test_tabs
-
-// Where the stage is on the canvas. It's worked out afresh, so as not to share the camera's slips.
-pub data Frame { scale: F64, origin: Point, depth: F64 }
-
-// The stage has to show at least as far as `reach` on each side, and `height` from top to bottom.
-// `sky` is the share of the spare height that's above it, which is more by day than in a look.
-pub fn frame_of(tab: BrowserTab, reach: F64 = 480.0, height: F64 = 860.0, sky: F64 = 0.2) -> Frame {
-  box = tab.bounding_box(canvas())
-  scale = min(box.width / (2.0 * reach), box.height / height)
-  spare = box.height / scale - 860.0
-  Frame { scale, origin: Point(box.width / 2.0, sky * spare * scale), depth: (1.0 - sky) * spare }
-}
-
-pub fn Frame.pixel(self, point: Point) -> Point {
-  @origin.moved(@scale * point.x, @scale * point.y)
-}
-
-pub fn colors(tab: BrowserTab, frame: Frame, points: [Point]) -> List<TestColor> {
-  var found = List<TestColor>()
-  for point in points {
-    found.push(tab.color_at(canvas(), frame.pixel(point).x, frame.pixel(point).y))
-  }
-
-  found
-}
-
-pub fn court_at(square: Int, reach: F64, depth: F64 = 0.0) -> List<Figure> {
-  figures(fitted(square - 1, reach, depth: depth))
-}
-
-// Throws as hard as possible, and waits for the top of the arc. The look then has four seconds
-// left.
-pub fn begin_look(tab: BrowserTab) {
-  tab.set_frame_rate(4)
-  tab.key_down("down")
-  wait(1500ms)
-  tab.key_up("down")
-  wait(750ms)
-}
 
 // The middle of a hat or a hood. It's far from any edge, so its color is the same at any scale.
 fn hat(figure: Figure) -> Point {
@@ -115,22 +79,6 @@ test "the courtiers spread out to suit a new window once they're hidden" {
   expect colors(tab, frame_of(tab), hats) == next_sight
 }
 
-// Points on a courtier's two slanting sides, where the least movement changes a pixel.
-fn outline(figure: Figure) -> List<Point> {
-  (across, down) = if figure.stance.place is :standing(_) {
-    (20.6, -17.0)
-  } else {
-    (15.0, if figure.is_upside_down { 25.0 } else { -25.0 })
-  }
-
-  [figure.foot.moved(-across, down), figure.foot.moved(across, down)]
-}
-
-// The board's cords swing behind the far ends of the roofs, so only one side counts there.
-pub fn outlines(court: [Figure]) -> List<Point> {
-  court.flat_map(outline).filter(it => it.y > 330.0 or it.x.abs() < 385.0)
-}
-
 test "not one courtier stirs in a look, whatever is done to the board or the settings" {
   set_time_limit(120s)
   square = each(32, 43, 54, 64)
@@ -146,19 +94,6 @@ test "not one courtier stirs in a look, whatever is done to the board or the set
   tab.set_reduced_motion(true)
   wait(2250ms)
   expect colors(tab, frame_of(tab), edges) == first_sight
-}
-
-// The point between a courtier's eyes.
-pub fn bridge(figure: Figure) -> Point {
-  if figure.stance.place is :standing(_) { return figure.foot.moved(0.0, -36.0 * figure.size) }
-  figure.foot.moved(0.0, figure.size * (if figure.is_upside_down { 15.0 } else { -15.0 }))
-}
-
-pub fn Frame.reach(self) -> F64 { @origin.x / @scale }
-
-fn Frame.box(self, middle: Point, width: F64, height: F64) -> BoundingBox {
-  Point { x, y } = @pixel(middle.moved(-width / 2.0, -height / 2.0))
-  BoundingBox { x, y, width: @scale * width, height: @scale * height }
 }
 
 // Counts the faces that show the whites of both eyes.
@@ -183,8 +118,7 @@ test "every watcher shows in every look, on other screens and with the board pul
   for square in 32..=63 {
     wait(250ms)
     tab.press("down")
-    tab.point_at(canvas(), 300.0, 100.0)
-    tab.pointer_down()
+    hold_at(tab, Point(300.0, 100.0))
     tab.point_at(canvas(), 300.0, 300.0)
     wait(750ms)
     watchers = if square <= 47 { square - 31 } else { 2 * square - 78 }
@@ -194,18 +128,8 @@ test "every watcher shows in every look, on other screens and with the board pul
   }
 }
 
-// Whether there's an unbroken ring of white around each pupil.
-pub fn has_clear_eyes(tab: BrowserTab, figure: Figure) -> Bool {
-  angles = List.filled_by(16, i => tau * F64(i) / 16.0)
-  whites = [-7.3, 7.3].flat_map(
-    side => angles.map(it => bridge(figure).moved(side + 5.0 * it.cos(), 5.0 * it.sin()))
-  )
-  colors(tab, frame_of(tab), whites).all(it => it.b > 200)
-}
-
 fn drag_down_to(tab: BrowserTab, x: F64) {
-  tab.point_at(canvas(), 480.0, 300.0)
-  tab.pointer_down()
+  hold_at(tab, Point(480.0, 300.0))
   tab.point_at(canvas(), x, 600.0)
   wait(500ms)
 }
@@ -281,7 +205,7 @@ pub fn thrown(square: Int, pull: Int, milliseconds: u16) -> World {
 }
 
 pub fn plaque_hides_rice(tab: BrowserTab, worlds: [World]) -> Bool {
-  (frame, plaque) = (frame_of(tab, sky: 0.85), tab.bounding_box(css("header")))
+  (frame, plaque) = (frame_by_day(tab), tab.bounding_box(css("header")))
   if plaque.y + plaque.height <= 0.0 { return false }  // It's above the window.
   rice = worlds.flat_map(it => helpings(Sheet(it), it.game.filled(), it.game.flight))
   rice.any(it => it.grains.any(grain => frame.box(grain.center, 12.0, 12.0).overlaps(plaque)))

@@ -1,10 +1,10 @@
 // Meeting the courtiers by keyboard.
 import test_tabs { BrowserTab, wait }
-import ./garlands { garlanded, giant_has_garland, marigold }
-import ./looks { begin_look, bridge, colors, frame_of }
-import ./meetings { name_shown, watchers }
-import ./player { book_button, open_game, total }
 import ./rules/cast { person }
+import ./testing/picture {
+  bridge, colors, frame_of, garlanded, giant_has_garland, marigold, watchers,
+}
+import ./testing/player { begin_look, book_button, name_shown, open_game, total }
 
 with test_tabs
 

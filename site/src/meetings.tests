@@ -1,27 +1,12 @@
 // Meeting the courtiers, on the page.
-import test_tabs { BrowserTab, css, wait }
-import ./looks { begin_look, bridge, court_at, frame_of, windows_where_the_plaque_hides_eyes }
-import ./player { book_button, canvas, open_game, total }
-import ./stage/crowd { Figure }
+import test_tabs { css, wait }
+import ./testing/picture { canvas, court_at, face_in_look, watchers }
+import ./testing/player {
+  begin_look, book_button, name_shown, open_game, plaque_lines, press_at, press_face, total,
+}
+import ./looks { windows_where_the_plaque_hides_eyes }
 
 with test_tabs
-
-// Those who are watching in the look from this square, from left to right.
-pub fn watchers(tab: BrowserTab, square: Int) -> List<Figure> {
-  frame = frame_of(tab)
-  court = court_at(square, frame.reach(), depth: frame.depth)
-  court.filter(it => it.stance.is_watching).sorted_by(it => it.foot.x)
-}
-
-// Presses `right` pixels from the middle of a face.
-pub fn press_face(tab: BrowserTab, figure: Figure, right: F64 = 0.0) {
-  face = frame_of(tab).pixel(bridge(figure))
-  tab.point_at(canvas(), face.x + right, face.y)
-  tab.pointer_down()
-  tab.pointer_up()
-}
-
-pub fn name_shown(tab: BrowserTab) -> Text { tab.texts(css("[role=status] .name")).join("") }
 
 test "a press on a watcher names them at once, and the look lasts as long as ever" {
   set_time_limit(120s)
@@ -66,9 +51,10 @@ test "on a phone, a press 20 pixels from a face meets them, and one 60 pixels aw
   tab = open_game(square: 32)
   tab.resize(390, 800)
   begin_look(tab)
-  press_face(tab, watchers(tab, 32)[0], right: 60.0)
+  face = face_in_look(tab, watchers(tab, 32)[0])
+  press_at(tab, face.moved(60.0, 0.0))
   expect name_shown(tab) == ""
-  press_face(tab, watchers(tab, 32)[0], right: 20.0)
+  press_at(tab, face.moved(20.0, 0.0))
   expect name_shown(tab) == "Bashir"
 }
 
@@ -77,7 +63,7 @@ test "a touch that meets someone can go on to be the next pull" {
   tab = open_game(square: 32)
   tab.resize(390, 800)
   begin_look(tab)
-  face = frame_of(tab).pixel(bridge(watchers(tab, 32)[0]))
+  face = face_in_look(tab, watchers(tab, 32)[0])
   tab.finger_down(canvas(), face.x, face.y)
   expect name_shown(tab) == "Bashir"
   tab.finger_move(canvas(), face.x, face.y + 100.0)
@@ -94,10 +80,6 @@ test "a name covers nobody's eyes, in a window of any shape" {
   begin_look(tab)
   press_face(tab, watchers(tab, square)[0])
   expect name_shown(tab) != "" and windows_where_the_plaque_hides_eyes(tab, square) == []
-}
-
-pub fn plaque_lines(tab: BrowserTab) -> List<Text> {
-  tab.texts(css("main > header [role=status]")).filter(it => it != "")
 }
 
 test "the plaque explains meeting until it's done, and keeps a newcomer's line for one rest" {

@@ -1,6 +1,7 @@
 // Hiding a tab is how these tests take the focus from its window.
 import test_tabs { css, wait }
-import ./player { canvas, fling, open_game, pull, total }
+import ./testing/picture { canvas }
+import ./testing/player { fling, open_game, pull, total }
 
 with test_tabs
 

@@ -1,13 +1,12 @@
 // The guest book, across reloads, tabs and games.
-import test_tabs { BrowserTab, css, wait }
-import ./looks { begin_look }
-import ./meetings { press_face, watchers }
-import ./player { book_button, book_of, fling, open_game, total }
-import ./session { open_second_tab }
+import test_tabs { css, wait }
+import ./testing/picture { watchers }
+import ./testing/player {
+  begin_look, book_button, fling, open_game, open_second_tab, press_face, sweep, total,
+}
+import ./testing/saves { book_of, stored_book, stored_rice }
 
 with test_tabs
-
-fn saved(tab: BrowserTab) -> Text? { tab.stored(:local, "book") }
 
 test "two tabs with rice in the air each meet someone, and the book has both" {
   set_time_limit(120s)
@@ -32,7 +31,7 @@ test "a tab that was frozen keeps the others' meetings, and doesn't undo their e
   begin_look(tab)
   tab.store(:local, "book", missed, is_heard: false)
   press_face(tab, watchers(tab, 32)[0])
-  expect saved(tab) == expected
+  expect stored_book(tab) == expected
 }
 
 test "a damaged book costs no rice, and keeps whoever can be made out" {
@@ -47,9 +46,9 @@ test "a damaged book costs no rice, and keeps whoever can be made out" {
 test "an open tab puts back a book that's lost or overwritten" {
   tab = open_game(met: [1, 2])
   tab.store(:local, "book", none)
-  expect saved(tab) == book_of([1, 2])
+  expect stored_book(tab) == book_of([1, 2])
   tab.store(:local, "book", book_of([1, 3]))
-  expect saved(tab) == book_of([1, 2, 3]) and book_button(tab) == "Met 3 of 64"
+  expect stored_book(tab) == book_of([1, 2, 3]) and book_button(tab) == "Met 3 of 64"
 }
 
 test "saving a book of any size leaves the saved rice alone" {
@@ -58,8 +57,8 @@ test "saving a book of any size leaves the saved rice alone" {
   for count in 1..=64 {
     // The tab has to save the book again, since this one lacks all whom it knew.
     tab.store(:local, "book", book_of([count - 1]))
-    expect saved(tab) == book_of(List.filled_by(count, it => it))
-    expect tab.stored(:local, "progress") == `{"throws":39}`
+    expect stored_book(tab) == book_of(List.filled_by(count, it => it))
+    expect stored_rice(tab) == `{"throws":39}`
   }
 }
 
@@ -73,7 +72,7 @@ test "a meeting that can't be saved brings a notice, and is saved at a later thr
   tab.set_storage_full(false)
   wait(5s)
   tab.press("down")
-  expect saved(tab) == book_of([27])
+  expect stored_book(tab) == book_of([27])
 }
 
 test "taking the grain keeps the book, and only a yes to starting over erases it" {
@@ -86,8 +85,7 @@ test "taking the grain keeps the book, and only a yes to starting over erases it
   tab.click("Cancel")
   tab.reload()
   expect book_button(tab) == "Met 5 of 64"
-  tab.click("Start over")
-  tab.click("Sweep it away")
+  sweep(tab)
   expect book_button(tab) == "" and tab.is_disabled("Start over")
   tab.reload()
   expect book_button(tab) == ""
@@ -98,12 +96,11 @@ test "starting over empties the book of a tab that's still open, even in the mid
   playing = open_game(square: 32, met: [1, 2])
   other = open_second_tab()
   begin_look(playing)
-  other.click("Start over")
-  other.click("Sweep it away")
+  sweep(other)
   other.close()
   expect book_button(playing) == "Met 0 of 64" and total(playing) == "8,589,934,591"
   press_face(playing, watchers(playing, 32)[0])
-  expect saved(playing) == book_of([27], edition: 1)
+  expect stored_book(playing) == book_of([27], edition: 1)
   wait(5s)
   expect book_button(playing) == "Met 1 of 64" and total(playing) == "1"
 }

@@ -1,27 +1,13 @@
 import random
-import test_tabs { BrowserTab, css, open_blank_tab, open_tab, wait }
-import ./looks { colors, court_at, frame_of, outlines }
-import ./player { book_button, fling, open_game, pull, store_game, total }
+import test_tabs { BrowserTab, css, wait }
+import ./testing/picture { colors, court_at, frame_of, outlines }
+import ./testing/player {
+  book_button, fling, full_count, make_frames_cheap, open_game, open_second_tab, pull, sweep,
+  tap_and_land, total,
+}
+import ./testing/saves { saved_throws, stored_rice }
 
 with test_tabs
-
-fn saved(tab: BrowserTab) -> Text? { tab.stored(:local, "progress") }
-
-pub fn saved_throws(tab: BrowserTab) -> Int {
-  json.parse(saved(tab) else return 0).at("throws").int()
-}
-
-pub fn open_second_tab() -> BrowserTab {
-  tab = open_tab("/")
-  tab.set_frame_rate(10)
-  wait(200ms)
-  tab
-}
-
-fn tap_and_land(tab: BrowserTab) {
-  tab.press("down")
-  wait(800ms)
-}
 
 test "a reload takes back a throw that's still rising, and keeps one that has split" {
   set_time_limit(120s)
@@ -52,7 +38,7 @@ test "looks after the ending are saved too, so that a reload doesn't repeat one"
   tab = open_game(square: 65)
   fling(tab, 10.0)
   wait(2500ms)
-  expect saved(tab) == `{"throws":65,"began":0}`
+  expect stored_rice(tab) == `{"throws":65,"began":0}`
   tab.reload()
   expect tab.is_visible("Take the grain")
 }
@@ -76,26 +62,21 @@ test "one twang in a forgotten tab doesn't erase a long game" {
   forgotten.store(:local, "progress", `{"throws":60}`, is_heard: each(true, false))
   tap_and_land(forgotten)
   expect total(forgotten) == "3"
-  expect saved(forgotten) == `{"throws":60}`
+  expect stored_rice(forgotten) == `{"throws":60}`
 }
 
 test "whatever two tabs do, the save is the farthest that either has got since a sweep" {
   set_time_limit(180s)
   var rng = random.new(each(1, 2))
   tabs = [open_game(), open_second_tab()]
-  for tab in tabs {
-    tab.resize(400, 400)
-    tab.set_frame_rate(4)
-  }
-
+  for tab in tabs { make_frames_cheap(tab) }
   var farthest = 0
   for _ in 0..20 {
     tab = tabs[rng.below(2)]
     match rng.below(8) {
       0 => tab.reload()
       1 if total(tab) != "1" => {
-        tab.click("Start over")
-        tab.click("Sweep it away")
+        sweep(tab)
         farthest = 0
       }
       else => {
@@ -156,7 +137,7 @@ test "muting, a poke, a refused sweep and leaving don't touch the save" {
   tab.hide()
   tab.show()
   tab.reload()
-  expect saved(tab) == `{"throws":20}`
+  expect stored_rice(tab) == `{"throws":20}`
 }
 
 test "if the game can't be saved, the player is told and can play on" {
@@ -176,13 +157,6 @@ test "if the game can't be saved, the player is told and can play on" {
   expect saved_throws(tab) == 6
 }
 
-const full_count = "18,446,744,073,709,551,615"
-
-fn sweep(tab: BrowserTab) {
-  tab.click("Start over")
-  tab.click("Sweep it away")
-}
-
 test "a finished game in another tab gives way to the new one, and they then play separately" {
   set_time_limit(120s)
   a = open_game(square: 65, met: [1, 2, 3, 4, 5])
@@ -198,15 +172,6 @@ test "a finished game in another tab gives way to the new one, and they then pla
   }
 }
 
-// A browser of its own has no way to hear of another's saves.
-fn open_elsewhere(square: Int) -> BrowserTab {
-  tab = open_blank_tab(browser: "elsewhere")
-  store_game(tab, square)
-  tab.visit("/")
-  tab.set_frame_rate(10)
-  tab
-}
-
 fn copy_saves_unheard(from: BrowserTab, to: BrowserTab) {
   for key in ["progress", "book"] {
     to.store(:local, key, from.stored(:local, key), is_heard: false)
@@ -216,15 +181,15 @@ fn copy_saves_unheard(from: BrowserTab, to: BrowserTab) {
 test "a tab that missed a new game takes it up at a landing, or in place of the grain" {
   set_time_limit(120s)
   (is_thrown, is_grain_taken) = each((true, false), (false, true), (true, true))
-  (a, b) = (open_game(square: 65), open_elsewhere(65))
+  (a, b) = (open_game(square: 65), open_game(square: 65, browser: "other"))
   b.click("Take the grain")
   for _ in 0..3 { tap_and_land(b) }
   copy_saves_unheard(b, a)
   if is_thrown { a.press("down") }
   wait(1s)
-  expect total(a) == full_count and saved(a) == saved(b)
+  expect total(a) == full_count and stored_rice(a) == stored_rice(b)
   if is_grain_taken { a.click("Take the grain") } else { wait(1500ms) }
-  expect total(a) == "15" and saved(a) == saved(b)
+  expect total(a) == "15" and stored_rice(a) == stored_rice(b)
   a.reload()
   expect total(a) == "15"
 }
@@ -255,11 +220,11 @@ test "a look plays out untouched before its tab takes up a new game" {
 test "a pull is dropped when its tab takes up a new game" {
   set_time_limit(120s)
   (is_by_key, is_in_flight) = (each(false, true), each(false, true))
-  (a, b) = (open_game(square: 3), open_elsewhere(3))
+  (a, b) = (open_game(square: 3), open_game(square: 3, browser: "other"))
   sweep(b)
   if is_in_flight { fling(a, 200.0) }
   if is_by_key { a.key_down("space") } else { pull(a, 100.0) }
-  a.store(:local, "progress", saved(b))
+  a.store(:local, "progress", stored_rice(b))
   wait(1s)
   expect total(a) == "1" and a.count(css("canvas.held")) == 0
   if is_by_key { a.key_up("space") } else { a.pointer_up() }
@@ -272,24 +237,24 @@ test "a pull is dropped when its tab takes up a new game" {
 test "a yes to starting over begins a new game, even over one that's dated in the future" {
   set_time_limit(120s)
   future = `{"throws":9,"began":9000000000000}`
-  (stale, other) = (open_game(square: 3), open_elsewhere(1))
+  (stale, other) = (open_game(square: 3), open_game(square: 1, browser: "other"))
   stale.store(:local, "progress", future, is_heard: false)
   other.store(:local, "progress", future)
   expect (total(stale), total(other)) == ("7", "1,023")
   sweep(stale)
-  other.store(:local, "progress", saved(stale))
+  other.store(:local, "progress", stored_rice(stale))
   expect (total(stale), total(other)) == ("1", "1")
 }
 
 test "a game that's begun after the save was lost is still newer than any before it" {
   set_time_limit(120s)
-  (earlier, later) = (open_game(square: 65), open_elsewhere(65))
+  (earlier, later) = (open_game(square: 65), open_game(square: 65, browser: "other"))
   earlier.click("Take the grain")
   tap_and_land(earlier)
   later.click("Take the grain")
   copy_saves_unheard(later, earlier)
   tap_and_land(earlier)
-  expect total(earlier) == "1" and saved(earlier) == saved(later)
+  expect total(earlier) == "1" and stored_rice(earlier) == stored_rice(later)
 }
 
 test "a new game that couldn't be saved plays on, and is saved at a later throw" {
@@ -306,7 +271,7 @@ test "a new game that couldn't be saved plays on, and is saved at a later throw"
 
 test "a tab that takes up a game it had missed takes up the erased book too" {
   set_time_limit(120s)
-  (a, b) = (open_game(square: 65, met: [1, 2]), open_elsewhere(65))
+  (a, b) = (open_game(square: 65, met: [1, 2]), open_game(square: 65, browser: "other"))
   sweep(b)
   copy_saves_unheard(b, a)
   a.click("Take the grain")
@@ -315,15 +280,15 @@ test "a tab that takes up a game it had missed takes up the erased book too" {
 
 test "a throw that couldn't be saved doesn't come back later to replace a new game" {
   set_time_limit(120s)
-  (a, b) = (open_game(square: 3), open_elsewhere(3))
+  (a, b) = (open_game(square: 3), open_game(square: 3, browser: "other"))
   a.set_storage_full(true)
   tap_and_land(a)
   sweep(b)
   a.set_storage_full(false)
-  a.store(:local, "progress", saved(b), is_heard: each(true, false))
+  a.store(:local, "progress", stored_rice(b), is_heard: each(true, false))
   a.hide()
   wait(10s)
   a.show()
   a.reload()
-  expect total(a) == "1" and saved(a) == saved(b)
+  expect total(a) == "1" and stored_rice(a) == stored_rice(b)
 }

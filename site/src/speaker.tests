@@ -1,9 +1,9 @@
 import test_tabs { wait }
-import ./greetings { bashir, dalia, greet, hold_face, names }
-import ./looks { begin_look }
-import ./meetings { name_shown, press_face, watchers }
-import ./player { canvas, fling, open_game }
 import ./rules/music
+import ./testing/picture { canvas, face_by_day, watchers }
+import ./testing/player {
+  bashir, begin_look, dalia, fling, greet, hold_at, name_shown, names, open_game, press_face,
+}
 
 data Listener { sounds: Int = 0, chimes: Int = 0, hushes: Int = 0 }
 
@@ -54,7 +54,8 @@ test "a greeting is silent even if the finger slips, but a pull or a poke elsewh
   set_time_limit(120s)
   tab = open_game(met: [bashir])
   for (pixels, sounds) in [(0.0, 0), (8.0, 0), (9.0, 3)] {
-    face = hold_face(tab, bashir)
+    face = face_by_day(tab, bashir)
+    hold_at(tab, face)
     expect names(tab, bashir)
     tab.point_at(canvas(), face.x, face.y + pixels)
     tab.pointer_up()

@@ -1,8 +1,8 @@
 // Three tabs do things at random, and are compared with a plain model of the rules for the save.
 import random
-import test_tabs { BrowserTab, css, open_blank_tab, wait }
-import ./player { store_game }
-import ./session { saved_throws }
+import test_tabs { BrowserTab, css, wait }
+import ./testing/player { make_frames_cheap, open_game, sweep }
+import ./testing/saves { saved_throws, stored_rice }
 
 with test_tabs
 
@@ -40,25 +40,11 @@ fn perform(tab: BrowserTab, step: Step) {
     :throw => tab.press("down")
     :reload => tab.reload()
     :take_grain => tab.click("Take the grain")
-    :start_over => {
-      tab.click("Start over")
-      tab.click("Sweep it away")
-    }
+    :start_over => sweep(tab)
     :lose_save => tab.store(:local, "progress", none)
   }
 
   wait(if step == :throw { 2500ms } else { 500ms })
-}
-
-// Each tab has a browser of its own, so that the test decides which saves it hears of.
-fn open_finished_game(browser: Str) -> BrowserTab {
-  tab = open_blank_tab(browser: browser)
-  tab.resize(400, 400)
-  store_game(tab, 65)
-  tab.store(:local, "book", `{"met":[1]}`)
-  tab.visit("/")
-  tab.set_frame_rate(4)
-  tab
 }
 
 const steps: List<Step> = [:throw, :throw, :throw, :take_grain, :start_over, :reload, :lose_save]
@@ -66,7 +52,15 @@ const steps: List<Step> = [:throw, :throw, :throw, :take_grain, :start_over, :re
 test "whatever tabs do or miss, the save is the farthest that the newest game has got" {
   set_time_limit(240s)
   var rng = random.new(each(1..=4))
-  tabs = [open_finished_game("a"), open_finished_game("b"), open_finished_game("c")]
+
+  // Each tab has a browser of its own, so that the test decides which saves it hears of.
+  var tabs = List<BrowserTab>()
+  for browser in ["a", "b", "c"] {
+    tab = open_game(square: 65, met: [1], browser: browser)
+    make_frames_cheap(tab)
+    tabs.push(tab)
+  }
+
   finished = Played { game: 0, throws: 64 }
   var model = Model { tabs: List.filled(3, finished), saved: finished }
   for _ in 0..24 {
@@ -75,10 +69,10 @@ test "whatever tabs do or miss, the save is the farthest that the newest game ha
     if step == :start_over and tabs[actor].is_disabled("Start over") { continue }
     perform(tabs[actor], step)
     model.step(actor, step)
-    text = tabs[actor].stored(:local, "progress")
+    text = stored_rice(tabs[actor])
     expect (step, saved_throws(tabs[actor])) == (step, model.saved.throws)
     for i, tab in tabs {
-      if tab.stored(:local, "progress") != text {
+      if stored_rice(tab) != text {
         is_heard = rng.chance(0.4)
         tab.store(:local, "progress", text, is_heard: is_heard)
         if is_heard { model.hear(i) }

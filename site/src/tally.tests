@@ -1,5 +1,7 @@
 import test_tabs { css, open_blank_tab, wait }
-import ./player { canvas, open_game, store_game, total }
+import ./testing/picture { canvas }
+import ./testing/player { open_game, total }
+import ./testing/saves { store_game }
 
 with test_tabs
 
