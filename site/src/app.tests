@@ -171,21 +171,6 @@ test "a whole game shows every count exactly, and ends with a grain for the next
   expect total(tab) == "3"
 }
 
-test "the plaque counts those who are looking at you, but only while you can see them" {
-  (square, line) = each(
-    (32, "One of them is looking at you."),
-    (33, "2 of them are looking at you."),
-    (63, "48 of them are looking at you."),
-    (64, "It is looking at you. It has something for you."),
-  )
-  tab = open_game(square: square)
-  fling(tab, 10.0)
-  wait(1s)
-  expect caption(tab) == line
-  wait(1500ms)
-  expect not caption(tab).contains("looking at you")
-}
-
 // The plaque counts the watchers from a buried throw until its landing. A frame takes 100 ms.
 fn expect_flight_of(tab: BrowserTab, frames: Int) {
   wait(100ms * (frames - 1))

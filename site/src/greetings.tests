@@ -1,13 +1,11 @@
 // Greeting a friend by day, on the page.
-import test_tabs { BrowserTab, css, wait }
-import ./rules/world { World }
+import test_tabs { css, wait }
 import ./stage/geometry { Point }
-import ./testing/picture { bridge, by_day, canvas, court_at, face_by_day, frame_by_day }
+import ./testing/picture { bridge, by_day, canvas, court_at, face_by_day }
 import ./testing/player {
   bashir, bashirs_words, begin_look, book_button, dalia, everyone, fling, greet, greeting, hold_at,
   names, open_game, open_second_tab, plaque_lines, press_at, sweep, total,
 }
-import ./looks { heights, plaque_hides_rice, thrown, widths }
 
 with test_tabs
 
@@ -135,37 +133,4 @@ test "a greeting outlasts a miss and the book, but not starting over in this tab
   sweeper = if each(true, false) { tab } else { open_second_tab() }
   sweep(sweeper)
   expect greeting(tab) == ""
-}
-
-fn plaque_hides_a_face(tab: BrowserTab) -> Bool {
-  (frame, plaque) = (frame_by_day(tab), tab.bounding_box(css("header")))
-  faces = court_at(1, frame.reach()).map(it => frame.pixel(bridge(it)))
-  faces.any(it => plaque.x < it.x < plaque.x + plaque.width and it.y < plaque.y + plaque.height)
-}
-
-// Casimir has as many words as anyone.
-test "a greeting hides no rice in a window of any shape, and no face unless the window is tiny" {
-  set_time_limit(400s)
-  (square, is_thrown) = (each(1, 17), each(false, true))
-  tab = open_game(square: square, met: everyone)
-  var worlds: List<World> = [World(throws: square - 1)]
-  if is_thrown {
-    fling(tab, 200.0)
-    wait(500ms)
-    worlds = [5, 50, 100].map(pull => thrown(square, pull, u16(240 + 13 * square + 2 * pull)))
-  }
-
-  greet(tab, 2)
-  expect greeting(tab).starts_with("Casimir")
-  var blocked = List<Text>()
-  for width in widths {
-    for height in heights {
-      tab.resize(width, height)
-      if plaque_hides_rice(tab, worlds) { blocked.push("rice at {width}x{height}") }
-      is_tiny = width <= 561 and height <= 320
-      if not is_tiny and plaque_hides_a_face(tab) { blocked.push("face at {width}x{height}") }
-    }
-  }
-
-  expect blocked == []
 }

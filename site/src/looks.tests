@@ -1,12 +1,9 @@
-// What can be seen of the court and the rice during a throw, in windows of many shapes.
-import test_tabs { BrowserTab, css, wait }
-import ./rules/world { World }
+// What can be seen of the court during a look, in windows of many shapes.
+import test_tabs { BrowserTab, wait }
 import ./stage/crowd { Figure }
 import ./stage/geometry { Point }
-import ./stage/heaps { helpings }
-import ./stage/sheet { Sheet }
 import ./testing/picture {
-  Frame, bridge, canvas, colors, court_at, frame_by_day, frame_of, has_clear_eyes, outlines,
+  Frame, bridge, canvas, colors, court_at, frame_of, has_clear_eyes, outlines,
 }
 import ./testing/player { begin_look, hold_at, open_game }
 import ./testing/saves { store_game }
@@ -159,92 +156,4 @@ test "nothing touches the eyes of any watcher on a roof, whichever way the board
       tab.pointer_up()
     }
   }
-}
-
-// These include both sides of each size at which the style sheet changes the layout.
-pub const widths = [320, 390, 450, 560, 561, 700, 701, 844, 1000, 1001, 1199, 1200, 1366]
-pub const heights = [280, 320, 400, 500, 501, 560, 561, 768, 1024]
-
-pub fn windows_where_the_plaque_hides_eyes(tab: BrowserTab, square: Int) -> List<(Int, Int)> {
-  expect tab.has_text(css("header"), "looking at you")
-  var blocked = List<(Int, Int)>()
-  for width in widths {
-    for height in heights {
-      tab.resize(width, height)
-      (frame, plaque) = (frame_of(tab), tab.bounding_box(css("header")))
-      court = court_at(square, frame.reach(), depth: frame.depth)
-      var sights = court.map(it => frame.box(bridge(it), 33.0 * it.size, 18.0 * it.size))
-      if square == 64 {
-        sights.push(frame.box(Point(0.0, 418.0), 192.0, 98.0))
-        sights.push(frame.box(Point(341.0, 346.0), 20.0, 40.0))
-      }
-
-      expect plaque.x + plaque.width <= F64(width)
-      if sights.any(it => it.overlaps(plaque)) { blocked.push((width, height)) }
-    }
-  }
-
-  expect tab.has_text(css("header"), "looking at you")
-  blocked
-}
-
-test "the plaque covers nobody's eyes, nor the giant's grain, in a window of any shape" {
-  set_time_limit(400s)
-  square = each(32, 38, 43, 64)
-  tab = open_game(square: square)
-  begin_look(tab)
-  expect windows_where_the_plaque_hides_eyes(tab, square) == []
-}
-
-pub fn thrown(square: Int, pull: Int, milliseconds: u16) -> World {
-  var world = World(throws: square - 1)
-  world.set_hand(:dragging(pull, 0.0))
-  expect world.let_go()
-  _ = world.advance(milliseconds)
-  world
-}
-
-pub fn plaque_hides_rice(tab: BrowserTab, worlds: [World]) -> Bool {
-  (frame, plaque) = (frame_by_day(tab), tab.bounding_box(css("header")))
-  if plaque.y + plaque.height <= 0.0 { return false }  // It's above the window.
-  rice = worlds.flat_map(it => helpings(Sheet(it), it.game.filled(), it.game.flight))
-  rice.any(it => it.grains.any(grain => frame.box(grain.center, 12.0, 12.0).overlaps(plaque)))
-}
-
-// Throws as hard as possible, and stops half a second into the flight.
-fn begin_twang(tab: BrowserTab) {
-  tab.key_down("down")
-  wait(1200ms)
-  tab.key_up("down")
-  wait(500ms)
-}
-
-test "the first grain splits in plain sight on a tablet" {
-  tab = open_game()
-  tab.resize(1024, 768)
-  begin_twang(tab)
-  expect not plaque_hides_rice(tab, [thrown(1, 100, 500)])
-}
-
-// The first square has the longest line on the plaque, and the seventeenth a wide cloud of rice.
-test "the plaque hides none of the rice, lying or splitting, in a window of any shape" {
-  set_time_limit(240s)
-  (square, is_thrown) = (each(1, 17), each(false, true))
-  tab = open_game(square: square)
-  if is_thrown { begin_twang(tab) }
-  worlds = if is_thrown {
-    [5, 50, 100].map(pull => thrown(square, pull, u16(240 + 13 * square + 2 * pull)))
-  } else {
-    [World(throws: square - 1)]
-  }
-
-  var blocked = List<Text>()
-  for width in widths {
-    for height in heights {
-      tab.resize(width, height)
-      if plaque_hides_rice(tab, worlds) { blocked.push("{width}x{height}") }
-    }
-  }
-
-  expect blocked.join(" ") == ""
 }

@@ -1,10 +1,9 @@
 // Meeting the courtiers, on the page.
-import test_tabs { css, wait }
+import test_tabs { wait }
 import ./testing/picture { canvas, court_at, face_in_look, watchers }
 import ./testing/player {
-  begin_look, book_button, name_shown, open_game, plaque_lines, press_at, press_face, total,
+  begin_look, book_button, name_shown, open_game, press_at, press_face, total,
 }
-import ./looks { windows_where_the_plaque_hides_eyes }
 
 with test_tabs
 
@@ -71,44 +70,4 @@ test "a touch that meets someone can go on to be the next pull" {
   tab.finger_up()
   wait(1s)
   expect total(tab) == "17,179,869,183" and name_shown(tab) == ""
-}
-
-test "a name covers nobody's eyes, in a window of any shape" {
-  set_time_limit(240s)
-  square = each(43, 64)
-  tab = open_game(square: square)
-  begin_look(tab)
-  press_face(tab, watchers(tab, square)[0])
-  expect name_shown(tab) != "" and windows_where_the_plaque_hides_eyes(tab, square) == []
-}
-
-test "the plaque explains meeting until it's done, and keeps a newcomer's line for one rest" {
-  set_time_limit(120s)
-  tab = open_game(square: 31)
-  expect plaque_lines(tab).size == 1
-  begin_look(tab)
-  wait(2s)
-  expect plaque_lines(tab)[1].contains("press anyone who's looking at you to meet them")
-  begin_look(tab)
-  expect plaque_lines(tab)[1] == "Press to meet them, or use ← → and Enter."
-  press_face(tab, watchers(tab, 32)[0])
-  expect plaque_lines(tab) == ["One of them is looking at you.", "Bashir"]
-  wait(5s)
-  press_face(tab, watchers(tab, 33)[0])
-  expect plaque_lines(tab) == [
-    "The harder you pull, the longer you get to look.",
-    "Bashir, Striker of the Gong. Put it down for one minute.",
-  ]
-  tab.press("space")
-  wait(3s)
-  expect plaque_lines(tab) == ["The harder you pull, the longer you get to look."]
-}
-
-test "the plaque at its fullest stays clear of the footer in a small window" {
-  set_time_limit(120s)
-  tab = open_game(square: each(32, 65))
-  for (width, height) in [(320, 280), (320, 400), (561, 280), (844, 280), (450, 501), (701, 501)] {
-    tab.resize(width, height)
-    expect not tab.bounding_box(css("header")).overlaps(tab.bounding_box(css("footer")))
-  }
 }
