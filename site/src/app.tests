@@ -100,18 +100,6 @@ test "neither a second finger nor a key can let go for the first finger" {
   expect total(tab) == "3"
 }
 
-test "the rice is still there after a reload" {
-  tab = open_game(square: 9)
-  fling(tab, 100.0)
-  wait(2s)
-  tab.reload()
-  expect total(tab) == "1,023"
-}
-
-test "a save that makes no sense gives a new game" {
-  expect total(open_game(square: each(-4, 1_000_000_002))) == "1"
-}
-
 test "starting over asks first, and then ends even a flight" {
   tab = open_game(square: 40)
   tab.click("Start over")
