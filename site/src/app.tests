@@ -5,6 +5,7 @@ import ./testing/picture { canvas }
 import ./testing/player {
   caption, fling, hold_at, make_frames_cheap, open_game, pull, sweep, total,
 }
+import ./testing/timing { buried_tap_flight, daytime_tap_flight }
 
 with test_tabs
 
@@ -139,7 +140,7 @@ test "a whole game shows every count exactly, and ends with a grain for the next
   var here = "1", in_all = "1"
   for square in 2..=64 {
     tab.press("space")
-    wait(if square < 20 { 1500ms } else { 2500ms })
+    wait(if square < 20 { daytime_tap_flight } else { buried_tap_flight })
     (here, in_all) = (double_on_paper(here, 0), double_on_paper(in_all, 1))
     expect tab.texts(css(".tally p")) == ["{in_all} grains", "Square {square} of 64 holds {here}"]
     expect tab.count(css(".filled")) == square
@@ -148,14 +149,14 @@ test "a whole game shows every count exactly, and ends with a grain for the next
   expect not tab.is_visible("Take the grain")
 
   tab.press("space")
-  wait(2500ms)
+  wait(buried_tap_flight)
   expect total(tab) == "18,446,744,073,709,551,615"
   tab.reload()
   expect caption(tab) == "They kept one grain back. It's for your first square."
   tab.click("Take the grain")
   expect total(tab) == "1"
   tab.press("space")
-  wait(1500ms)
+  wait(daytime_tap_flight)
   expect total(tab) == "3"
 }
 

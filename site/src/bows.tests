@@ -8,6 +8,9 @@ import ./testing/player {
 
 with test_tabs
 
+// This is the middle of a bow.
+const until_lowest = 400ms
+
 // Each courtier's hat, at a point that no fidget takes it away from.
 fn hats(tab: BrowserTab) -> List<TestColor> {
   colors(tab, frame_of(tab), everyone.map(it => by_day(it).foot.moved(0.0, -57.0)))
@@ -26,9 +29,9 @@ test "only the friend who's greeted bows, for under a second, and not if less mo
   wait(100ms)
   upright = hats(tab)
   greet(tab, bashir)
-  wait(400ms)
+  wait(until_lowest)
   expect bowing(tab, upright) == if wants_calm { [] } else { [bashir] }
-  wait(500ms)
+  wait(500ms)  // A bow takes 800 ms.
   expect bowing(tab, upright) == [] and greeting(tab) == bashirs_words
 }
 
@@ -37,7 +40,7 @@ test "a stranger doesn't bow, and nor does a friend who's far from the press" {
   tab = open_game(met: [bashir])
   upright = hats(tab)
   greet(tab, dalia)
-  wait(400ms)
+  wait(until_lowest)
   expect bowing(tab, upright) == []
 }
 
@@ -48,7 +51,7 @@ test "a friend on the highest roof bows above the rice" {
   hat = [friend.foot.moved(0.0, -57.0)]
   upright = colors(tab, frame_of(tab), hat)
   greet(tab, friend.stance.courtier)
-  wait(400ms)
+  wait(until_lowest)
   expect colors(tab, frame_of(tab), hat) != upright and names(tab, friend.stance.courtier)
 }
 

@@ -89,7 +89,7 @@ test "after a dialog's button is declined, no key presses one or reaches the boa
   (opener, is_by_finger) = (each("Start over", "Met 0 of 64"), each(false, true))
   tab = open_game(square: 65)
   tab.click(opener)
-  wait(600ms)
+  wait(600ms)  // The dialog has then finished opening.
   buttons = buttons_in(tab, "dialog")
   for button in buttons {
     for focused in [none] + buttons.map(it => some(it)) {

@@ -91,10 +91,10 @@ test "a harder pull shows the lit palace for longer, whatever was thrown before 
 test "the courtiers keep still during a look, and have moved by the next" {
   tab = open_game(square: 33)
   fling(tab, 200.0)
-  wait(700ms)
+  wait(700ms)  // It splits at 656 ms.
   first_sight = colors_across_the_crowd(tab)
   fling(tab, 50.0)
-  wait(3900ms)
+  wait(3900ms)  // It begins to fall after 4,756 ms.
   expect colors_across_the_crowd(tab) == first_sight
   wait(1s)
   fling(tab, 200.0)
@@ -110,7 +110,7 @@ test "every look shows more staring faces than the one before" {
     fling(tab, 10.0)
     wait(1s)
     expect staring_faces(tab, square) == if square <= 47 { square - 31 } else { 2 * square - 78 }
-    wait(1500ms)
+    wait(1500ms)  // It lands at 1,992 ms.
   }
 }
 
@@ -133,7 +133,7 @@ test "the giant opens its eyes and offers its grain only once the board is full"
     expect [color(tab, -75.0, 418.0), color(tab, 75.0, 418.0), color(tab, 341.0, 346.0)].all(
       it => (it == white) == is_awake
     )
-    wait(1500ms)
+    wait(1500ms)  // It lands at 2,172 ms.
   }
 }
 
@@ -148,7 +148,7 @@ test "the sun fades into the sky as the thrown rice thickens, and is never darke
   for square in [21, 23, 25, 28, 31] {
     tab = open_game(square: square)
     fling(tab, 200.0)
-    wait(800ms)
+    wait(800ms)  // From each of these squares, the rice is then overhead.
 
     // Loose grains hang before the sun's lower edge, and they're bluer than it is.
     var edge = List<TestColor>()

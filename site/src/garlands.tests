@@ -6,6 +6,7 @@ import ./testing/picture {
   watchers,
 }
 import ./testing/player { begin_look, everyone, open_game, press_face, sweep }
+import ./testing/timing { until_late_in_look }
 
 with test_tabs
 
@@ -24,7 +25,7 @@ test "a newcomer glows without moving anyone, and wears a garland in the next lo
   first_sight = colors(tab, frame_of(tab), beyond_halo)
   expect not glows(tab, watcher)
   press_face(tab, watcher)
-  wait(3750ms)
+  wait(until_late_in_look)
   expect glows(tab, watcher) and not has_garland(tab, watcher)
   expect colors(tab, frame_of(tab), beyond_halo) == first_sight
   begin_look(tab)
@@ -49,7 +50,7 @@ test "the giant's garland waits until it's awake, and no garland touches anyone'
   tab = open_game(square: 63, met: everyone)
   begin_look(tab)
   expect not giant_has_garland(tab) and tab.is_visible("48 of them are looking at you.")
-  wait(4s)
+  wait(4s)  // It lands while the key is held for the next look.
   begin_look(tab)
   expect giant_has_garland(tab) and watchers(tab, 64).all(it => has_clear_eyes(tab, it))
 }

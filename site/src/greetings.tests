@@ -99,7 +99,7 @@ test "a friend who's uncovered by a throw can be greeted, and the flight lasts a
   is_greeted = each(true, false)
   tab = open_game(square: 25, met: [bashir])
   fling(tab, 200.0)
-  wait(800ms)
+  wait(800ms)  // The rice is then overhead.
   if is_greeted { greet(tab, bashir) }
 
   // It lands at 2,170 ms.

@@ -2,6 +2,7 @@ import test_tabs { BrowserTab, TestColor, css, wait }
 import ./rules/cast { person }
 import ./testing/picture { watchers }
 import ./testing/player { begin_look, book_button, everyone, open_game, press_face, pull, total }
+import ./testing/timing { until_landed }
 
 with test_tabs
 
@@ -64,7 +65,7 @@ test "no two portraits are alike, and each is the same after a reload, whoever e
 test "a flight goes on behind the book" {
   set_time_limit(120s)
   tab = open_book_after_one_meeting()
-  wait(5s)
+  wait(until_landed)
   tab.click("Close")
   expect tab.is_visible("The harder you pull, the longer you get to look.")
 }

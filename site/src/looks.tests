@@ -7,6 +7,9 @@ import ./testing/picture {
 }
 import ./testing/player { begin_look, hold_at, open_game }
 import ./testing/saves { store_game }
+import ./testing/timing {
+  full_wind_up, look_frame, until_landed, until_late_in_look, until_overhead,
+}
 
 with test_tabs
 
@@ -51,7 +54,7 @@ test "on an upright phone, the rice has at most a quarter of a look, even when i
   tab.resize(width, height)
   begin_look(tab)
   tab.key_down("down")
-  wait(1500ms)
+  wait(full_wind_up)
   quarter = tab.bounding_box(canvas()).height / 4.0
   var pale = 0
   for x in 0..width by 10 {
@@ -66,7 +69,7 @@ test "the courtiers spread out to suit a new window once they're hidden" {
   tab = open_game(square: 38)
   begin_look(tab)
   tab.resize(1600, 956)
-  wait(5s)
+  wait(until_landed)
   begin_look(tab)
   hats = court_at(39, 800.0).map(hat)
   next_sight = colors(tab, frame_of(tab), hats)
@@ -85,11 +88,11 @@ test "not one courtier stirs in a look, whatever is done to the board or the set
   edges = outlines(court_at(square, 600.0))
   first_sight = colors(tab, frame_of(tab), edges)
   tab.key_down("down")
-  wait(1500ms)
+  wait(full_wind_up)
   expect colors(tab, frame_of(tab), edges) == first_sight
   tab.key_up("down")
   tab.set_reduced_motion(true)
-  wait(2250ms)
+  wait(until_late_in_look - full_wind_up)
   expect colors(tab, frame_of(tab), edges) == first_sight
 }
 
@@ -113,15 +116,15 @@ test "every watcher shows in every look, on other screens and with the board pul
   tab.set_frame_rate(4)
   frame = frame_of(tab)
   for square in 32..=63 {
-    wait(250ms)
+    wait(look_frame)
     tab.press("down")
     hold_at(tab, Point(300.0, 100.0))
     tab.point_at(canvas(), 300.0, 300.0)
-    wait(750ms)
+    wait(until_overhead)
     watchers = if square <= 47 { square - 31 } else { 2 * square - 78 }
     expect (square, staring_faces(tab, frame, square)) == (square, watchers)
     tab.pointer_up()
-    wait(1250ms)
+    wait(1250ms)  // It lands at 2,244 ms, in the frame that begins the next round.
   }
 }
 

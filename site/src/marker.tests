@@ -5,6 +5,7 @@ import ./testing/picture {
   bridge, colors, frame_of, garlanded, giant_has_garland, marigold, watchers,
 }
 import ./testing/player { begin_look, book_button, name_shown, open_game, total }
+import ./testing/timing { look_frame, until_falling }
 
 with test_tabs
 
@@ -33,7 +34,7 @@ test "the marker rings the one whom Enter will meet, even if a button had the fo
   tab.focus("Mute")
   begin_look(tab)
   for key in ["left", "left", "left", "right"] { tab.press(key) }
-  wait(250ms)
+  wait(look_frame)
   row = watchers(tab, 34)
   rings = colors(tab, frame_of(tab), row.map(it => bridge(it).moved(19.5, 0.0)))
   expect rings.map(it => it == marigold) == [false, true, false]
@@ -50,7 +51,7 @@ test "Enter meets nobody from a button, from behind the book or once the rice is
   meet_strangers(tab, 1)
   tab.press("escape")
   tab.press("right")
-  wait(4250ms)
+  wait(until_falling)
   meet_strangers(tab, 1)
   expect book_button(tab) == "Met 0 of 64"
 }
@@ -61,10 +62,10 @@ test "two looks at a full board meet everyone, and in the next the giant knows y
   for (strangers, button) in [(48, "Met 48 of 64"), (16, "Met 64 of 64")] {
     begin_look(tab)
     meet_strangers(tab, strangers)
-    wait(250ms)
+    wait(look_frame)
     expect book_button(tab) == button and not giant_has_garland(tab)
     expect tab.is_visible("It is looking at you. It has something for you.")
-    wait(4s)
+    wait(4s)  // It lands while the key is held for the next look.
   }
 
   begin_look(tab)

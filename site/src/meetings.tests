@@ -4,6 +4,7 @@ import ./testing/picture { canvas, court_at, face_in_look, watchers }
 import ./testing/player {
   begin_look, book_button, name_shown, open_game, press_at, press_face, total,
 }
+import ./testing/timing { look_frame, until_about_to_land, until_falling, until_landed }
 
 with test_tabs
 
@@ -15,9 +16,9 @@ test "a press on a watcher names them at once, and the look lasts as long as eve
   if is_pressed { press_face(tab, watchers(tab, 32)[0]) }
   expect name_shown(tab) == if is_pressed { "Bashir" } else { "" }
   expect total(tab) == "8,589,934,591"
-  wait(4500ms)
+  wait(until_about_to_land)
   expect tab.is_visible("One of them is looking at you.")
-  wait(250ms)
+  wait(look_frame)
   expect not tab.is_visible("One of them is looking at you.") and total(tab) == "8,589,934,591"
 }
 
@@ -29,7 +30,7 @@ test "a press on someone who isn't watching meets nobody, and nor does one as th
   others = court_at(32, 480.0).sorted_by(it => (it.foot.distance_to(watcher.foot) - 100.0).abs())
   press_face(tab, others[0])
   expect name_shown(tab) == ""
-  wait(4250ms)
+  wait(until_falling)
   press_face(tab, watcher)
   expect name_shown(tab) == "" and tab.is_visible("One of them is looking at you.")
 }
@@ -41,7 +42,7 @@ test "no press meets anyone in the throw that buries the palace, or after a look
   for i in 0..64 by 9 { press_face(tab, court_at(31, 480.0)[i]) }
   wait(2s)
   begin_look(tab)
-  wait(5s)
+  wait(until_landed)
   press_face(tab, watchers(tab, 32)[0])
   expect book_button(tab) == "Met 0 of 64" and total(tab) == "8,589,934,591"
 }
@@ -66,7 +67,7 @@ test "a touch that meets someone can go on to be the next pull" {
   tab.finger_down(canvas(), face.x, face.y)
   expect name_shown(tab) == "Bashir"
   tab.finger_move(canvas(), face.x, face.y + 100.0)
-  wait(5s)
+  wait(until_landed)
   tab.finger_up()
   wait(1s)
   expect total(tab) == "17,179,869,183" and name_shown(tab) == ""

@@ -9,6 +9,7 @@ import ./testing/player {
   begin_look, caption, everyone, fling, greet, greeting, name_shown, open_game, plaque_lines,
   press_face,
 }
+import ./testing/timing { until_landed }
 
 with test_tabs
 
@@ -23,7 +24,7 @@ test "the plaque counts those who are looking at you, but only while you can see
   fling(tab, 10.0)
   wait(1s)
   expect caption(tab) == line
-  wait(1500ms)
+  wait(1500ms)  // It lands at 1,992 ms.
   expect not caption(tab).contains("looking at you")
 }
 
@@ -38,7 +39,7 @@ test "the plaque explains meeting until it's done, and keeps a newcomer's line f
   expect plaque_lines(tab)[1] == "Press to meet them, or use ← → and Enter."
   press_face(tab, watchers(tab, 32)[0])
   expect plaque_lines(tab) == ["One of them is looking at you.", "Bashir"]
-  wait(5s)
+  wait(until_landed)
   press_face(tab, watchers(tab, 33)[0])
   expect plaque_lines(tab) == [
     "The harder you pull, the longer you get to look.",
@@ -71,7 +72,7 @@ fn plaque_hides_rice(tab: BrowserTab, worlds: [World]) -> Bool {
 // Throws as hard as possible, and stops half a second into the flight.
 fn begin_twang(tab: BrowserTab) {
   tab.key_down("down")
-  wait(1200ms)
+  wait(1200ms)  // The hardest pull takes 1,100 ms.
   tab.key_up("down")
   wait(500ms)
 }

@@ -3,6 +3,7 @@ import test_tabs { css, wait }
 import ./testing/picture { watchers }
 import ./testing/player { begin_look, book_button, open_game, press_face, sweep, total }
 import ./testing/saves { book_of, stored_book, stored_rice }
+import ./testing/timing { until_landed }
 
 with test_tabs
 
@@ -34,7 +35,7 @@ test "a meeting that can't be saved brings a notice, and is saved at a later thr
   press_face(tab, watchers(tab, 32)[0])
   expect tab.has_text(css("body"), "couldn't be saved") and book_button(tab) == "Met 1 of 64"
   tab.set_storage_full(false)
-  wait(5s)
+  wait(until_landed)
   tab.press("down")
   expect stored_book(tab) == book_of([27])
 }

@@ -45,7 +45,7 @@ test "a reload during a look keeps the count, and the next look has more watcher
 test "looks after the ending are saved too, so that a reload doesn't repeat one" {
   tab = open_game(square: 65)
   fling(tab, 10.0)
-  wait(2500ms)
+  wait(2500ms)  // It lands at 1,992 ms.
   expect stored_rice(tab) == `{"throws":65,"began":0}`
   tab.reload()
   expect tab.is_visible("Take the grain")

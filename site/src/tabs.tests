@@ -7,6 +7,7 @@ import ./testing/player {
   press_face, pull, sweep, tap_and_land, total,
 }
 import ./testing/saves { book_of, saved_throws, stored_book, stored_rice }
+import ./testing/timing { buried_tap_flight, daytime_tap_flight, until_landed }
 
 with test_tabs
 
@@ -53,7 +54,7 @@ test "whatever two tabs do, the save is the farthest that either has got since a
           thrower.press("down")
         }
 
-        wait(1500ms)
+        wait(daytime_tap_flight)
       }
     }
 
@@ -86,7 +87,7 @@ test "starting over in one tab lets the other's flight play out, and doesn't sav
   fling(playing, 200.0)
   other.click("Sweep it away")
   expect saved_throws(other) == 0
-  wait(700ms)
+  wait(700ms)  // It lands at 898 ms.
   expect (total(playing), total(other)) == ("15", "1") and saved_throws(other) == 0
   wait(300ms)
   expect (total(playing), total(other)) == ("1", "1") and saved_throws(other) == 0
@@ -123,7 +124,7 @@ test "a tab that missed a new game takes it up at a landing, or in place of the 
   if is_thrown { a.press("down") }
   wait(1s)
   expect total(a) == full_count and stored_rice(a) == stored_rice(b)
-  if is_grain_taken { a.click("Take the grain") } else { wait(1500ms) }
+  if is_grain_taken { a.click("Take the grain") } else { wait(buried_tap_flight - 1s) }
   expect total(a) == "15" and stored_rice(a) == stored_rice(b)
   a.reload()
   expect total(a) == "15"
@@ -138,7 +139,7 @@ test "a look plays out untouched before its tab takes up a new game" {
   wait(1s)
   first_sight = colors(a, frame, edges)
   sweep(b)
-  wait(3700ms)
+  wait(3700ms)  // It begins to fall after 4,756 ms.
   expect colors(a, frame, edges) == first_sight
 
   // It lands at 5,412 ms.
@@ -220,7 +221,7 @@ test "two tabs with rice in the air each meet someone, and the book has both" {
   set_time_limit(120s)
   tabs = [open_game(square: 34), open_second_tab()]
   for tab in tabs { fling(tab, 200.0) }
-  wait(800ms)
+  wait(800ms)  // Both throws split at 656 ms.
   for i, tab in tabs { press_face(tab, watchers(tab, 34)[i]) }
   for tab in tabs {
     expect book_button(tab) == "Met 2 of 64"
@@ -260,7 +261,7 @@ test "starting over empties the book of a tab that's still open, even in the mid
   expect book_button(playing) == "Met 0 of 64" and total(playing) == "8,589,934,591"
   press_face(playing, watchers(playing, 32)[0])
   expect stored_book(playing) == book_of([27], edition: 1)
-  wait(5s)
+  wait(until_landed)
   expect book_button(playing) == "Met 1 of 64" and total(playing) == "1"
 }
 
@@ -303,7 +304,7 @@ fn perform(tab: BrowserTab, step: Step) {
     :lose_save => tab.store(:local, "progress", none)
   }
 
-  wait(if step == :throw { 2500ms } else { 500ms })
+  wait(if step == :throw { buried_tap_flight } else { 500ms })
 }
 
 const steps: List<Step> = [:throw, :throw, :throw, :take_grain, :start_over, :reload, :lose_save]

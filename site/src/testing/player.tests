@@ -5,6 +5,7 @@ import ../stage/crowd { Figure }
 import ../stage/geometry { Point }
 import ./picture { canvas, face_by_day, face_in_look }
 import ./saves { book_of, store_game }
+import ./timing { early_tap_flight, full_wind_up, until_overhead }
 
 pub const full_count = "18,446,744,073,709,551,615"
 
@@ -66,19 +67,19 @@ pub fn fling(tab: BrowserTab, pixels: F64) {
   tab.pointer_up()
 }
 
+// This is for the first eight squares.
 pub fn tap_and_land(tab: BrowserTab) {
   tab.press("down")
-  wait(800ms)
+  wait(early_tap_flight)
 }
 
-// Throws as hard as possible, and waits for the top of the arc. The look then has four seconds
-// left.
+// Throws as hard as possible, and waits for the top of the arc. timing.tests has what follows.
 pub fn begin_look(tab: BrowserTab) {
   tab.set_frame_rate(4)
   tab.key_down("down")
-  wait(1500ms)
+  wait(full_wind_up)
   tab.key_up("down")
-  wait(750ms)
+  wait(until_overhead)
 }
 
 // Says yes to "Start over".
