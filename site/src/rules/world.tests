@@ -1,3 +1,4 @@
+import ../testing/handling { Move, handle }
 import ./flight { Pull }
 import ./grains { Square }
 
@@ -26,22 +27,10 @@ test "a held board follows the hand" {
   expect world.bounce.offset.is_near(103.0, 0.1)
 }
 
-type Frames = Int where 0 <= it <= 20
-type Move = drag(pull: Pull, across: i8) | hold_key | drop | let_go | pause(Frames)
-
 // Handles the board in any way, and then leaves it alone.
 fn handled(square: Square, moves: [Move]) -> World {
   var world = World(throws: square - 1)
-  for move in moves {
-    match move {
-      :drag(pull, across) => world.set_hand(:dragging(pull, F64(across) / 40.0))
-      :hold_key => world.set_hand(:pressing(0))
-      :drop => world.set_hand(:empty)
-      :let_go => _ = world.let_go()
-      :pause(frames) => for _ in 0..frames { _ = world.advance(100) }
-    }
-  }
-
+  handle(edit world, moves, 100, _ => {})
   if world.hand is not :empty { _ = world.let_go() }
   world
 }

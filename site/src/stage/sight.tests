@@ -1,13 +1,11 @@
 // Whether the hanging rice and the board leave the watchers in sight, however they're pulled about.
-import ../rules/flight { Pull }
 import ../rules/world { World }
+import ../testing/handling { Move, handle }
 import ./camera { Camera }
 import ./crowd { figures }
 import ./drift { Drift }
 import ./sheet { Sheet }
 
-type Frames = Int where 0 <= it <= 20
-type Move = drag(pull: Pull, across: i8) | drop | let_go | pause(Frames)
 type BuriedSquare = Int where 32 <= it <= 64
 
 fn expect_watchers_in_sight(world: World) {
@@ -20,25 +18,12 @@ fn expect_watchers_in_sight(world: World) {
   }
 }
 
-fn watch(edit world: World, frames: Int) {
-  for _ in 0..frames {
-    _ = world.advance(16)
-    if world.lift() == 1.0 { expect_watchers_in_sight(world) }
-  }
-}
-
+// It goes on watching for 120 frames after the last move.
 fn play(square: Int, moves: [Move]) {
   var world = World(throws: square - 1)
-  for move in moves {
-    match move {
-      :drag(pull, across) => world.set_hand(:dragging(pull, F64(across) / 40.0))
-      :drop => world.set_hand(:empty)
-      :let_go => _ = world.let_go()
-      :pause(frames) => watch(edit world, frames)
-    }
-  }
-
-  watch(edit world, 120)
+  handle(edit world, moves + List.filled(6, Move.pause(20)), 16, now => {
+    if now.lift() == 1.0 { expect_watchers_in_sight(now) }
+  })
 }
 
 const slow_throw: List<Move> = [:drag(100, 0), :pause(20), :let_go, :pause(20), :pause(20)]
