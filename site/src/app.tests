@@ -5,7 +5,7 @@ import ./testing/picture { canvas }
 import ./testing/player {
   caption, fling, hold_at, make_frames_cheap, open_game, pull, sweep, total,
 }
-import ./testing/timing { buried_tap_flight, daytime_tap_flight }
+import ./testing/timing { buried_tap_flight, daytime_tap_flight, early_tap_flight }
 
 with test_tabs
 
@@ -61,6 +61,19 @@ test "the space bar and the down arrow each throw once, however long they repeat
   }
 
   expect total(tab) == "7"
+}
+
+test "a key pulls nothing with Ctrl, Alt or Meta, but it does with Shift" {
+  tab = open_game(square: 3)
+  for keys in ["ctrl+space", "alt+down", "meta+down"] {
+    tab.press(keys)
+    wait(early_tap_flight)
+    expect total(tab) == "7"
+  }
+
+  tab.press("shift+space")
+  wait(early_tap_flight)
+  expect total(tab) == "15"
 }
 
 test "Escape drops a pull, and the next one works" {

@@ -1,11 +1,11 @@
 // Meeting the courtiers by keyboard.
-import test_tabs { BrowserTab, wait }
+import test_tabs { BrowserTab, css, wait }
 import ./rules/cast { person }
 import ./testing/picture {
   bridge, colors, frame_of, garlanded, giant_has_garland, marigold, watchers,
 }
-import ./testing/player { begin_look, book_button, name_shown, open_game, total }
-import ./testing/timing { look_frame, until_falling }
+import ./testing/player { begin_look, book_button, greeting, name_shown, open_game, total }
+import ./testing/timing { look_frame, until_falling, until_landed }
 
 with test_tabs
 
@@ -26,6 +26,22 @@ test "the keys meet all three watchers, who are kept by a reload and then wear g
   expect book_button(tab) == "Met 3 of 64" and total(tab) == "34,359,738,367"
   begin_look(tab)
   expect garlanded(tab, 35) == watchers(tab, 34).map(it => Int(it.stance.courtier)).sorted()
+}
+
+test "Enter meets nobody until an arrow has marked them, and the last one met gets their line" {
+  set_time_limit(120s)
+  tab = open_game(square: 34)
+  begin_look(tab)
+  tab.press("enter")
+  expect name_shown(tab) == "" and book_button(tab) == "Met 0 of 64"
+  for name in ["Roxana", "Dalia"] {
+    meet_strangers(tab, 1)
+    expect name_shown(tab) == name
+  }
+
+  wait(until_landed)
+  expect greeting(tab) == "Dalia, Head Cook. Had been planning noodles."
+  expect not tab.has_text(css("header"), "Roxana") and book_button(tab) == "Met 2 of 64"
 }
 
 test "the marker rings the one whom Enter will meet, even if a button had the focus" {

@@ -1,7 +1,9 @@
 // The guest book's save, in one tab. tabs.tests has several.
 import test_tabs { css, wait }
 import ./testing/picture { watchers }
-import ./testing/player { begin_look, book_button, open_game, press_face, sweep, total }
+import ./testing/player {
+  begin_look, book_button, open_game, press_face, sweep, tap_and_land, total,
+}
 import ./testing/saves { book_of, stored_book, stored_rice }
 import ./testing/timing { until_landed }
 
@@ -38,6 +40,21 @@ test "a meeting that can't be saved brings a notice, and is saved at a later thr
   wait(until_landed)
   tab.press("down")
   expect stored_book(tab) == book_of([27])
+}
+
+test "taking the grain keeps a friend who couldn't be saved, and a later throw saves them" {
+  set_time_limit(120s)
+  tab = open_game(square: 65)
+  tab.set_storage_full(true)
+  begin_look(tab)
+  press_face(tab, watchers(tab, 65)[0])
+  wait(until_landed)
+  tab.click("Take the grain")
+  expect total(tab) == "1" and book_button(tab) == "Met 1 of 64" and stored_book(tab) is none
+  tab.set_storage_full(false)
+  tap_and_land(tab)
+  tab.reload()
+  expect total(tab) == "3" and book_button(tab) == "Met 1 of 64"
 }
 
 test "taking the grain keeps the book, and only a yes to starting over erases it" {

@@ -1,6 +1,6 @@
 // The rice's save, in one tab. tabs.tests has several.
 import test_tabs { css, wait }
-import ./testing/player { fling, open_game, tap_and_land, total }
+import ./testing/player { book_button, caption, fling, full_count, open_game, tap_and_land, total }
 import ./testing/saves { saved_throws, stored_rice }
 
 with test_tabs
@@ -15,6 +15,20 @@ test "the rice is still there after a reload" {
 
 test "a save that makes no sense gives a new game" {
   expect total(open_game(square: each(-4, 1_000_000_002))) == "1"
+}
+
+test "a save with a bad date or no end gives a new game, and costs no friends" {
+  set_time_limit(120s)
+  (text, count) = each(
+    (`{"throws":39,"began":-1}`, "1"),
+    (`{"throws":39,"began":"x"}`, "1"),
+    (`{"throws":39`, "1"),
+    (`{"throws":39,"began":5}`, "1,099,511,627,775"),
+  )
+  tab = open_game(square: 3, met: [1, 2, 3, 4, 5])
+  tab.store(:local, "progress", text, is_heard: false)
+  tab.reload()
+  expect total(tab) == count and book_button(tab) == "Met 5 of 64"
 }
 
 test "a reload takes back a throw that's still rising, and keeps one that has split" {
@@ -49,6 +63,17 @@ test "looks after the ending are saved too, so that a reload doesn't repeat one"
   expect stored_rice(tab) == `{"throws":65,"began":0}`
   tab.reload()
   expect tab.is_visible("Take the grain")
+}
+
+test "a throw of a full board is saved as its grains split, and not before" {
+  tab = open_game(square: 65)
+  fling(tab, 200.0)
+  wait(300ms)
+  expect saved_throws(tab) == 64
+  wait(700ms)  // It splits at 656 ms.
+  expect saved_throws(tab) == 65 and caption(tab).contains("looking at you")
+  tab.reload()
+  expect total(tab) == full_count and tab.is_visible("Take the grain")
 }
 
 test "muting, a poke, a refused sweep and leaving don't touch the save" {

@@ -2,7 +2,8 @@ import test_tabs { wait }
 import ./rules/music
 import ./testing/picture { canvas, face_by_day, watchers }
 import ./testing/player {
-  bashir, begin_look, dalia, fling, greet, hold_at, name_shown, names, open_game, press_face,
+  bashir, begin_look, dalia, fling, greet, hold_at, name_shown, names, open_game, press_face, sweep,
+  tap_and_land, total,
 }
 
 data Listener { sounds: Int = 0, chimes: Int = 0, hushes: Int = 0 }
@@ -37,6 +38,16 @@ test "muting cuts the sound off, and it stays off after a reload" {
   fling(tab, 100.0)
   wait(2s)
   expect Speaker.sounds == 3
+}
+
+test "muting outlasts starting over" {
+  tab = open_game(square: 5)
+  tab.click("Mute")
+  sweep(tab)
+  tab.reload()
+  expect total(tab) == "1" and tab.is_visible("Unmute")
+  tap_and_land(tab)
+  expect total(tab) == "3" and Speaker.sounds == 0
 }
 
 test "a first meeting chimes unless the page is muted, and a second never does" {

@@ -108,6 +108,29 @@ test "a finished game in another tab gives way to the new one, and they then pla
   }
 }
 
+test "an open book stays open as its tab takes up a new game" {
+  set_time_limit(120s)
+  a = open_game(square: 65, met: [1, 2, 3, 4, 5])
+  b = open_second_tab()
+  a.click("Met 5 of 64")
+  b.click("Take the grain")
+  expect total(a) == "1" and a.is_visible(css(".book"))
+  expect a.texts(css(".book h3")) == ["Bahar", "Casimir", "Dalia", "Emeka", "Farah"]
+}
+
+test "an open question stays open as its tab takes up a new game, and a no then erases nothing" {
+  set_time_limit(120s)
+  a = open_game(square: 65, met: [1, 2, 3, 4, 5])
+  b = open_second_tab()
+  a.click("Start over")
+  b.click("Take the grain")
+  tap_and_land(b)
+  expect total(a) == "1" and a.is_visible("Sweep away all the rice?")
+  a.click("Cancel")
+  a.reload()
+  expect total(a) == "3" and book_button(a) == "Met 5 of 64"
+}
+
 fn copy_saves_unheard(from: BrowserTab, to: BrowserTab) {
   for key in ["progress", "book"] {
     to.store(:local, key, from.stored(:local, key), is_heard: false)
