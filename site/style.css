@@ -1,4 +1,5 @@
 @import "stet/look";
+@import "./plaque.css";
 
 @palette { color: #0d7f86 }
 
@@ -20,6 +21,8 @@ main {
   color: var(--rice);
 }
 
+main p { margin: 0 }
+
 main > canvas {
   width: 100%;
   height: 100%;
@@ -31,62 +34,7 @@ main > canvas {
 
 canvas.held { cursor: grabbing }
 
-/* The plaque lies over the canvas, and lets a pull through. */
-main > header {
-  position: absolute;
-  top: 0;
-  left: 24px;
-  width: min(19rem, 30vw);
-  padding: 12px 16px;
-  border-bottom: 5px solid var(--coral);
-  background: var(--ink);
-  pointer-events: none;
-}
-
-h1 {
-  margin: 0 0 4px;
-  color: var(--yellow);
-  font-size: 1.5rem;
-}
-
-main p { margin: 0 }
-
-main > header p {
-  font-size: 1rem;
-  line-height: 1.35;
-}
-
-.greeting {
-  color: var(--turquoise);
-  font-size: 0.875rem;
-  line-height: 1.35;
-}
-
-.buried .greeting:not(:empty), .greeted .greeting { margin-top: 6px }
-
-/* In a look, a name or a hint goes beside the title, so that the plaque gets no taller. */
-main > header.looking {
-  display: grid;
-  grid-template-columns: auto 1fr;
-  place-items: baseline start;
-  column-gap: 12px;
-}
-
-.looking > p, .looking .gift { grid-column: 1 / -1 }
-.looking .greeting { grid-area: 1 / 2; justify-self: end }
-.greeting .name { font: 700 1.15rem / 1 var(--font-heading) }
-.greeting .hint { display: block; color: inherit; font-size: 0.8rem; line-height: 1.1 }
-
-.gift {
-  margin-top: 10px;
-  border: 0;
-  background: var(--yellow);
-  color: var(--ink);
-  font-weight: 700;
-  pointer-events: auto;
-}
-
-.controls button:enabled { color: var(--rice) }
+/* ---------- The footer ---------- */
 
 main > footer {
   display: flex;
@@ -133,8 +81,55 @@ main > footer {
 [data-longest] > span { position: absolute; inset: 0; align-content: center }
 
 .controls { display: flex; align-items: center }
+.controls button:enabled { color: var(--rice) }
 
 .book-button { border: 1px solid #0d7f86; font-variant-numeric: tabular-nums }
+
+/* Beside a count of twenty digits, the book's button has to fold into two lines. */
+@media (max-width: 900px) {
+  .book-button {
+    width: 4em;
+    padding: 0;
+    font-size: 0.75rem;
+    line-height: 1.2;
+    white-space: normal;
+    text-wrap: balance;
+  }
+}
+
+/* A phone or a short window has a lower footer. */
+@media (max-width: 700px) or (max-height: 500px) {
+  main > footer {
+    gap: 12px;
+    min-height: 64px;
+    padding: 0 16px;
+  }
+
+  .squares { width: 40px }
+  #square { font-size: 0.8rem }
+}
+
+/* On a phone the count has a line to itself, since it grows to twenty digits. */
+@media (max-width: 560px) {
+  main > footer {
+    flex-wrap: wrap;
+    gap: 6px 8px;
+    padding: 8px 12px 12px;
+  }
+
+  .tally { display: contents }
+
+  .total {
+    order: -1;
+    width: 100%;
+    font-size: 3.6vw;
+  }
+
+  .total strong, .total::before { font-size: 4.8vw }
+  #square { flex: 1; font-size: 2.9vw }
+}
+
+/* ---------- The guest book ---------- */
 
 .book[open] {
   display: flex;
@@ -188,127 +183,4 @@ main > footer {
   height: 64px;
   background: #1d4f5c;
   clip-path: polygon(50% 10%, 90% 90%, 10% 90%);
-}
-
-/* Beside a count of twenty digits, the book's button has to fold into two lines. */
-@media (max-width: 900px) {
-  .book-button {
-    width: 4em;
-    padding: 0;
-    font-size: 0.75rem;
-    line-height: 1.2;
-    white-space: normal;
-    text-wrap: balance;
-  }
-}
-
-/* An upright screen has sky to spare, so the plaque runs across it. */
-@media (max-aspect-ratio: 4 / 5) {
-  main > header {
-    left: 0;
-    width: 100%;
-  }
-}
-
-@media (max-width: 700px) or (max-height: 500px) {
-  h1 { font-size: 1.15rem }
-  main > header p { font-size: 0.875rem }
-
-  main > footer {
-    gap: 12px;
-    min-height: 64px;
-    padding: 0 16px;
-  }
-
-  .squares { width: 40px }
-  #square { font-size: 0.8rem }
-}
-
-/* In a tiny window a narrow plaque would hang down over the board, and a wide one fills the sky. */
-@media (max-width: 560px) and (max-height: 500px) and (aspect-ratio > 4 / 5) {
-  main > header { left: 0; width: 100%; padding: 6px 10px }
-  main > header.twanging { translate: 0 -100% }
-  h1 { position: absolute; opacity: 0 }
-}
-
-/* By day the plaque is hoisted for each throw, unless the rice has room beside it or below it. */
-@media (2 / 3 < aspect-ratio < 3 / 2) or ((2 / 3 < aspect-ratio < 2) and (width < 1200px)) {
-  main > header.twanging { translate: 0 -100% }
-}
-
-@media (prefers-reduced-motion: no-preference) {
-  main > header { transition: translate 150ms }
-}
-
-/* During a look the plaque spreads sideways, to keep clear of the courtiers on the roofs. */
-@media (aspect-ratio > 4 / 5) {
-  main > header.looking {
-    width: max-content;
-    min-width: min(19rem, 30vw);
-    max-width: calc(100% - 48px);
-  }
-}
-
-/* In a small window it does so for a greeting too, and in a short one it drops its title. */
-@media (aspect-ratio > 4 / 5) and (max-width: 1000px) and (max-height: 800px) {
-  main > header.greeted:not(.twanging) {
-    left: 0;
-    width: max-content;
-    max-width: 100%;
-  }
-}
-
-@media (max-width: 1000px) and (max-height: 600px) {
-  main > header.greeted { padding: 3px 10px }
-  .greeted h1 { position: absolute; opacity: 0 }
-  .greeted .greeting { margin-top: 0 }
-}
-
-@media (max-width: 560px) and (max-height: 400px) {
-  main > header.greeted :is(p, .greeting) { font-size: 0.75rem; line-height: 1.2 }
-}
-
-/* A narrow window has no room for both, so there the hint stands in for the title. */
-@media (max-width: 560px) {
-  .looking:has(.hint) h1 { position: absolute; opacity: 0 }
-  .looking .greeting:has(.hint) { grid-area: 2 / span 2; justify-self: start }
-}
-
-/* A short window has room for only two lines above them, so the title is left to screen readers. */
-@media (max-height: 500px) {
-  main > header.looking {
-    left: 0;
-    grid-template-columns: 1fr auto;
-    align-items: center;
-    max-width: 100%;
-    padding: 3px 10px;
-  }
-
-  /* Over the buried palace, a narrow plaque with a greeting would run into the footer. */
-  main > header.buried { min-width: min(26rem, 100%) }
-
-  .looking h1 { position: absolute; opacity: 0 }
-  .looking > p { grid-area: 1 / 1 }
-  .looking .gift { grid-area: 1 / 2; margin-top: 0 }
-  .looking .greeting { grid-area: 2 / span 2; justify-self: start }
-}
-
-/* On a phone the count has a line to itself, since it grows to twenty digits. */
-@media (max-width: 560px) {
-  main > footer {
-    flex-wrap: wrap;
-    gap: 6px 8px;
-    padding: 8px 12px 12px;
-  }
-
-  .tally { display: contents }
-
-  .total {
-    order: -1;
-    width: 100%;
-    font-size: 3.6vw;
-  }
-
-  .total strong, .total::before { font-size: 4.8vw }
-  #square { flex: 1; font-size: 2.9vw }
 }

@@ -2,8 +2,8 @@
 import test_tabs { BrowserTab, TestColor, wait }
 import ./testing/picture { by_day, colors, court_at, frame_of, outlines, watchers }
 import ./testing/player {
-  bashir, bashirs_words, begin_look, dalia, everyone, greet, greeting, name_shown, names, open_game,
-  press_face,
+  bashir, bashirs_words, begin_look, dalia, everyone, greet, name_shown, names, open_game,
+  postscript, press_face,
 }
 
 with test_tabs
@@ -32,7 +32,7 @@ test "only the friend who's greeted bows, for under a second, and not if less mo
   wait(until_lowest)
   expect bowing(tab, upright) == if wants_calm { [] } else { [bashir] }
   wait(500ms)  // A bow takes 800 ms.
-  expect bowing(tab, upright) == [] and greeting(tab) == bashirs_words
+  expect bowing(tab, upright) == [] and postscript(tab) == bashirs_words
 }
 
 test "a stranger doesn't bow, and nor does a friend who's far from the press" {

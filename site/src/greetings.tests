@@ -3,8 +3,8 @@ import test_tabs { css, wait }
 import ./stage/geometry { Point }
 import ./testing/picture { bridge, by_day, canvas, court_at, face_by_day }
 import ./testing/player {
-  bashir, bashirs_words, begin_look, book_button, dalia, everyone, fling, greet, greeting, hold_at,
-  names, open_game, open_second_tab, plaque_lines, press_at, sweep, total,
+  bashir, bashirs_words, begin_look, book_button, dalia, everyone, fling, greet, hold_at, names,
+  open_game, open_second_tab, plaque_lines, postscript, press_at, sweep, total,
 }
 
 with test_tabs
@@ -40,9 +40,9 @@ test "on a phone, a press 20 pixels from a friend's face greets them, and one 60
   wait(100ms)
   face = face_by_day(tab, bashir)
   press_at(tab, face.moved(side * 60.0, 0.0))
-  expect greeting(tab) == ""
+  expect postscript(tab) == ""
   press_at(tab, face.moved(side * 20.0, 0.0))
-  expect greeting(tab) == bashirs_words
+  expect postscript(tab) == bashirs_words
 }
 
 test "a second greeting replaces the first, and its press can become the throw that clears it" {
@@ -55,7 +55,7 @@ test "a second greeting replaces the first, and its press can become the throw t
   tab.point_at(canvas(), face.x, face.y + 60.0)
   tab.pointer_up()
   wait(1s)
-  expect total(tab) == "3" and greeting(tab) == ""
+  expect total(tab) == "3" and postscript(tab) == ""
 }
 
 test "nobody under the resting rice is greeted, but a friend on the highest roof is" {
@@ -67,7 +67,7 @@ test "nobody under the resting rice is greeted, but a friend on the highest roof
     press_at(tab, Point(480.0 + buried[i].x, max(buried[i].y, 610.0)))
   }
 
-  expect greeting(tab) == ""
+  expect postscript(tab) == ""
   greet(tab, court[0].stance.courtier)
   expect names(tab, court[0].stance.courtier) and total(tab) == "33,554,431"
 }
@@ -77,10 +77,10 @@ test "a press on the rice just above the footer greets nobody" {
   square = each(27, 28, 29)
   tab = open_game(square: square, met: everyone)
   for (x, y) in [(300.0, 845.0), (480.0, 850.0), (700.0, 855.0)] { press_at(tab, Point(x, y)) }
-  expect greeting(tab) == ""
+  expect postscript(tab) == ""
   if square == 28 {
     press_at(tab, Point(286.0, 330.0))
-    expect greeting(tab) == "Wen, Archivist. Has filed it under R."
+    expect postscript(tab) == "Wen, Archivist. Has filed it under R."
   }
 }
 
@@ -91,7 +91,7 @@ test "someone in the front row is greeted while the rice that buried them is ove
   wait(1s)
   press_at(tab, Point(668.0, 814.0))
   wait(2s)
-  expect tab.count(css("header.twanging")) == 0 and greeting(tab) == bashirs_words
+  expect tab.count(css("header.twanging")) == 0 and postscript(tab) == bashirs_words
 }
 
 test "a friend who's uncovered by a throw can be greeted, and the flight lasts as long as ever" {
@@ -107,7 +107,7 @@ test "a friend who's uncovered by a throw can be greeted, and the flight lasts a
   expect tab.count(css("header.twanging")) == 1
   wait(100ms)
   expect tab.count(css("header.twanging")) == 0 and total(tab) == "67,108,863"
-  expect greeting(tab) == if is_greeted { bashirs_words } else { "" }
+  expect postscript(tab) == if is_greeted { bashirs_words } else { "" }
 }
 
 test "a greeting outlasts the throw that buries the palace, and then the rice takes no presses" {
@@ -117,9 +117,9 @@ test "a greeting outlasts the throw that buries the palace, and then the rice ta
   greet(tab, bashir)
   wait(2s)
   greet(tab, dalia)
-  expect tab.count(css("header.buried")) == 1 and greeting(tab) == bashirs_words
+  expect tab.count(css("header.palace-hidden")) == 1 and postscript(tab) == bashirs_words
   tab.press("down")
-  expect greeting(tab) == ""
+  expect postscript(tab) == ""
 }
 
 test "a greeting outlasts a miss and the book, but not starting over in this tab or another" {
@@ -129,8 +129,8 @@ test "a greeting outlasts a miss and the book, but not starting over in this tab
   greet(tab, dalia)
   tab.click("Met 1 of 64")
   tab.click("Close")
-  expect greeting(tab) == bashirs_words
+  expect postscript(tab) == bashirs_words
   sweeper = if each(true, false) { tab } else { open_second_tab() }
   sweep(sweeper)
-  expect greeting(tab) == ""
+  expect postscript(tab) == ""
 }

@@ -4,7 +4,7 @@ import ./rules/cast { person }
 import ./testing/picture {
   bridge, colors, frame_of, garlanded, giant_has_garland, marigold, watchers,
 }
-import ./testing/player { begin_look, book_button, greeting, name_shown, open_game, total }
+import ./testing/player { begin_look, book_button, name_shown, open_game, postscript, total }
 import ./testing/timing { look_frame, until_falling, until_landed }
 
 with test_tabs
@@ -40,7 +40,7 @@ test "Enter meets nobody until an arrow has marked them, and the last one met ge
   }
 
   wait(until_landed)
-  expect greeting(tab) == "Dalia, Head Cook. Had been planning noodles."
+  expect postscript(tab) == "Dalia, Head Cook. Had been planning noodles."
   expect not tab.has_text(css("header"), "Roxana") and book_button(tab) == "Met 2 of 64"
 }
 

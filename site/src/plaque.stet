@@ -12,16 +12,17 @@ pub view Plaque() {
     class.twanging={@is_twanging}
     class.greeted={session.guests.greeted_by_day is not none and not session.world.game.is_buried()}
     class.looking={session.world.game.is_look()}
-    class.buried={session.world.game.is_hidden()}
+    class.palace-hidden={session.world.game.is_hidden()}
   >
     <h1>"Under the Rice"</h1>
     <p role="status">{@caption}</p>
-    <div class="greeting" role="status"><Greeting/></div>
+    <div class="postscript" role="status"><Postscript/></div>
     if session.world.game.is_grain_offered() { <Gift/> }
   </header>
 }
 
-view Greeting() {
+// What follows the plaque's own line, if anything does.
+view Postscript() {
   if session.world.game.is_look() and session.guests.named is some(courtier) {
     // A new element is read out even if it has the same name as the last.
     <strong class="name" key={session.guests.greetings}>{person(courtier).name}</strong>

@@ -6,7 +6,7 @@ import ./stage/heaps { helpings }
 import ./stage/sheet { Sheet }
 import ./testing/picture { bridge, court_at, frame_by_day, frame_of, watchers }
 import ./testing/player {
-  begin_look, caption, everyone, fling, greet, greeting, name_shown, open_game, plaque_lines,
+  begin_look, caption, everyone, fling, greet, name_shown, open_game, plaque_lines, postscript,
   press_face,
 }
 import ./testing/timing { until_landed }
@@ -50,7 +50,7 @@ test "the plaque explains meeting until it's done, and keeps a newcomer's line f
   expect plaque_lines(tab) == ["The harder you pull, the longer you get to look."]
 }
 
-// These include both sides of each size at which the style sheet changes the layout.
+// These include both sides of each size at which plaque.css changes the layout.
 const widths = [320, 390, 450, 560, 561, 700, 701, 844, 1000, 1001, 1199, 1200, 1366]
 const heights = [280, 320, 400, 500, 501, 560, 561, 768, 1024]
 
@@ -126,7 +126,7 @@ test "a greeting hides no rice in a window of any shape, and no face unless the 
   }
 
   greet(tab, 2)
-  expect greeting(tab).starts_with("Casimir")
+  expect postscript(tab).starts_with("Casimir")
   var blocked = List<Text>()
   for width in widths {
     for height in heights {

@@ -100,10 +100,10 @@ pub fn plaque_lines(tab: BrowserTab) -> List<Text> {
 }
 
 // What the plaque has below its own line.
-pub fn greeting(tab: BrowserTab) -> Text { plaque_lines(tab)[1..].join("") }
+pub fn postscript(tab: BrowserTab) -> Text { plaque_lines(tab)[1..].join("") }
 
 pub fn names(tab: BrowserTab, courtier: Int) -> Bool {
-  greeting(tab).starts_with("{person(courtier).name}, ")
+  postscript(tab).starts_with("{person(courtier).name}, ")
 }
 
 // The name that the plaque has in a look.
