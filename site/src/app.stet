@@ -4,15 +4,19 @@ import ./buttons
 import ./controls { Controls }
 import ./courtyard { Courtyard }
 import ./guest_book { GuestBook }
+import ./keys
 import ./plaque { Plaque }
 import ./play
+import ./pointer
 import ./rules/book { Book }
 import ./rules/game { Game }
 import ./rules/guests { Guests }
 import ./rules/world { World }
 import ./saved_book
 import ./session
+import ./sound
 import ./speaker { Speaker, WebAudio }
+import ./tabs
 import ./tally { Tally }
 
 with Speaker = WebAudio {}
@@ -36,8 +40,8 @@ claim never uses World.new except [
 
 // A tab takes up a newer game only while its rice is at rest, or in place of taking the grain.
 claim never uses session.take_up_newer_game except [
-  play.advance,
-  play.hear_of_save,
+  play.run_frame,
+  tabs.hear_of_rice,
   play.take_grain,
 ]
 
@@ -46,7 +50,7 @@ claim before session.write_save(_) { World.advance returned some(_) or World.new
 
 claim never uses session.write_save except [session.start_over, session.save]
 claim never uses session.save except [session.advance]
-claim never uses Storage.set except [session.write_save, saved_book.set_slot, play.toggle_sound]
+claim never uses Storage.set except [session.write_save, saved_book.set_slot, sound.toggle]
 claim never uses saved_book.set_slot except [saved_book.write_book]
 
 // Nothing gets round those claims by way of the browser's own storage API.
@@ -61,22 +65,22 @@ claim never uses Book.erased except [session.erase_book]
 // Only a press or a key adds anyone to it, and only by the rule in guests.stet.
 claim never uses Book.add except [Guests.meet]
 claim never uses Guests.meet except [session.meet]
-claim never uses session.meet except [play.grab, play.press_key]
+claim never uses session.meet except [pointer.grab, keys.press]
 
 // Only a press greets anyone by day, and only a greeting begins a bow.
 claim never uses World.begin_bow except [session.greet]
 claim never uses Guests.greet except [session.greet]
-claim never uses session.greet except [play.grab]
+claim never uses session.greet except [pointer.grab]
 
 // Only lifting a key or a pointer throws the rice, and only the canvas's frames move it.
-claim never uses World.let_go except [play.lift_key, play.lift_pointer]
+claim never uses World.let_go except [keys.lift, pointer.lift]
 claim never uses World.advance except [courtyard.animate]
 
 view Page() {
   <main
     class="dark"
-    on.keydown={play.press_key(event)}
-    on.keyup={play.lift_key(event)}
+    on.keydown={keys.press(event)}
+    on.keyup={keys.lift(event)}
     on.mount={buttons.keep_pointer_from_focusing()}
   >
     <Plaque/>
@@ -85,7 +89,7 @@ view Page() {
       <Tally square={session.square} is_buried={session.world.game.is_buried()}/>
       <Controls/>
     </footer>
-    if play.is_book_open { <GuestBook/> }
+    if guest_book.is_open { <GuestBook/> }
     <dialog.ConfirmDialog/>
     <tooltips.Tooltips/>
   </main>

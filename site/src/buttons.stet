@@ -1,7 +1,17 @@
-// Only the keyboard gives a button the focus. If a pointer left it on one, even by sliding off it,
-// the space bar would press that button and not throw the rice.
+// The space bar and Enter go to either a button or the game, and never to both.
 import browser
 
+// While this has the focus, those two keys press it, and don't reach the game. A dialog's buttons
+// can be plain ones, since no key leaves a dialog.
+pub view Button(children: view(), ...button) {
+  <button on.keydown={if event.key is " " | "Enter" { event.stop_propagation() }} ...>
+    children()
+  </button>
+}
+
+// Only the keyboard gives a button the focus. If a pointer left it on one, even by sliding off it,
+// the space bar would press that button and not throw the rice.
+//
 // It listens to the whole document, since the dialogs' and the notice's buttons aren't ours.
 pub fn keep_pointer_from_focusing() {
   document.on_pointerdown(

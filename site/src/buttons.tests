@@ -1,6 +1,6 @@
 // Which presses a button takes, and which it leaves to the board.
 import test_tabs { BrowserTab, css, role, wait }
-import ./testing/player { full_count, open_game, total }
+import ./testing/player { full_count, open_game, sweep, total }
 
 with test_tabs
 
@@ -102,4 +102,54 @@ test "after a dialog's button is declined, no key presses one or reaches the boa
       }
     }
   }
+}
+
+test "no key pulls the board from behind the question about starting over" {
+  tab = open_game(square: 3)
+  tab.click("Start over")
+  tab.press(each("down", "space"))
+  wait(1s)
+  expect total(tab) == "7"
+}
+
+test "after a click on Mute, the space bar still pulls the board and the sound stays off" {
+  tab = open_game()
+  tab.click("Mute")
+  tab.press("space")
+  wait(1s)
+  expect total(tab) == "3" and tab.is_visible("Unmute")
+}
+
+const ways_to_click: List<List<Text>> = [
+  ["Start over", "Cancel"],
+  ["Start over", "Sweep it away"],
+  ["Mute", "Unmute"],
+  ["Take the grain"],
+]
+
+test "the space bar takes hold of the board after a click on any of the game's buttons" {
+  set_time_limit(120s)
+  tab = open_game(square: 65)
+  for button in ways_to_click[each(0..4)] { tab.click(button) }
+  wait(200ms)
+  tab.key_down("space")
+  expect tab.count(css("canvas.held")) == 1
+}
+
+test "the space bar pulls the board again after starting over" {
+  tab = open_game(square: 5)
+  sweep(tab)
+  wait(200ms)
+  tab.press("space")
+  wait(1s)
+  expect total(tab) == "3"
+}
+
+test "the space bar on a button presses it, and leaves the board alone" {
+  tab = open_game(square: 3)
+  tab.press_in("Start over", "space")
+  wait(1s)
+  expect tab.is_visible("Sweep away all the rice?")
+  tab.click("Cancel")
+  expect total(tab) == "7"
 }

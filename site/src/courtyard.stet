@@ -1,7 +1,9 @@
 // The canvas, and the loop that keeps it moving.
 import browser
 import ./drawing/scene
+import ./grip
 import ./play
+import ./pointer
 import ./session
 import ./stage/camera { Camera }
 
@@ -18,10 +20,10 @@ pub view Courtyard() {
     role="img"
     aria-label="An elastic chessboard hangs across a palace courtyard."
     class.held={session.world.hand is not :empty}
-    on.pointerdown={play.grab(event)}
-    on.pointermove={play.drag(event)}
-    on.pointerup={play.lift_pointer(event)}
-    on.pointercancel={play.lose_grip()}
+    on.pointerdown={pointer.grab(event)}
+    on.pointermove={pointer.drag(event)}
+    on.pointerup={pointer.lift(event)}
+    on.pointercancel={grip.lose()}
     on.mount={await animate(element)}
   ></canvas>
 }
@@ -34,7 +36,7 @@ fn animate(canvas: HTMLCanvasElement) {
     session.fit_crowd(camera.room())
     scene.draw(context, camera, play.shown_world(), session.guests)
     now = (await Window.next_frame()).round()
-    play.advance(u16((now - last_frame).to_int_clamped(0, longest_frame)))
+    play.run_frame(u16((now - last_frame).to_int_clamped(0, longest_frame)))
     last_frame = now
   }
 }

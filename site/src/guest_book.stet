@@ -2,10 +2,20 @@ import browser
 import icons { Icon }
 import widgets/dialog
 import ./drawing/courtiers
-import ./play
+import ./grip
 import ./rules/cast { person }
 import ./rules/court { Courtier, courtier_count }
 import ./session
+
+// The book is a modal dialog, so no press or key reaches the game while it's open.
+pub var is_open = false
+
+pub fn open() {
+  grip.lose()
+  @is_open = true
+}
+
+fn close() { @is_open = false }
 
 pub view GuestBook() {
   // Those met come first, so that a phone doesn't open on a page of silhouettes.
@@ -13,10 +23,10 @@ pub view GuestBook() {
     .filled_by(courtier_count, it => Courtier(it))
     .sorted_by(it => not session.guests.book.has(it))
 
-  <dialog.Dialog class="book" aria-label="Guest book" on.close={play.close_book()}>
+  <dialog.Dialog class="book" aria-label="Guest book" on.close={close()}>
     <div class="book-top">
       <h2>"Guest book"</h2>
-      <button class="ghost icon" aria-label="Close" on.click={play.close_book()}>
+      <button class="ghost icon" aria-label="Close" on.click={close()}>
         <Icon name={icons.x}/>
       </button>
     </div>

@@ -1,3 +1,4 @@
+import ./buttons { Button }
 import ./play
 import ./rules/cast { person }
 import ./rules/court { Courtier }
@@ -50,7 +51,5 @@ view Hint() {
 }
 
 view Gift() {
-  <button class="gift" on.keydown={play.keep_key_for_button(event)} on.click={play.take_grain()}>
-    "Take the grain"
-  </button>
+  <Button class="gift" on.click={play.take_grain()}>"Take the grain"</Button>
 }
