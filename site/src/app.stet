@@ -13,6 +13,7 @@ import ./rules/game { Game }
 import ./rules/guests { Guests }
 import ./rules/world { World }
 import ./saved_book
+import ./saved_rice
 import ./session
 import ./sound
 import ./speaker { Speaker, WebAudio }
@@ -32,11 +33,8 @@ claim before session.start_over() {
 
 claim never uses session.start_over except [controls.ask_to_start_over, plaque.Gift]
 
-claim never uses World.new except [
-  session.start_over,
-  session.saved_world,
-  session.take_up_newer_game,
-]
+claim never uses World.new except [session.opening]
+claim never uses session.replace_game except [session.start_over, session.take_up_newer_game]
 
 // A tab takes up a newer game only while its rice is at rest, or in place of taking the grain.
 claim never uses session.take_up_newer_game except [
@@ -45,13 +43,16 @@ claim never uses session.take_up_newer_game except [
   play.take_grain,
 ]
 
-// The save changes only for a new game, or as the rice splits or lands.
-claim before session.write_save(_) { World.advance returned some(_) or World.new returned _ }
+// The rice's save changes only for a new game, or as the rice splits or lands.
+claim before session.write_rice(_) { World.advance returned some(_) or World.new returned _ }
 
-claim never uses session.write_save except [session.start_over, session.save]
-claim never uses session.save except [session.advance]
-claim never uses Storage.set except [session.write_save, saved_book.set_slot, sound.toggle]
-claim never uses saved_book.set_slot except [saved_book.write_book]
+claim never uses session.write_rice except [session.start_over, session.save_rice]
+claim never uses session.save_rice except [session.advance]
+
+// Each thing that's saved has one way to the storage.
+claim never uses Storage.set except [saved_rice.store, saved_book.store, sound.toggle]
+claim never uses saved_rice.store except [session.write_rice]
+claim never uses saved_book.store except [session.write_book]
 
 // Nothing gets round those claims by way of the browser's own storage API.
 claim never uses Storage except [Storage.get, Storage.set, Storage.set_if_unchanged]
@@ -59,7 +60,7 @@ claim never uses Storage except [Storage.get, Storage.set, Storage.set_if_unchan
 // The book is erased only on a yes. Otherwise it's saved only with all who were in it before.
 claim before session.erase_book() { dialog.confirm returned true }
 claim never uses session.erase_book except [controls.ask_to_start_over]
-claim never uses saved_book.write_book except [session.erase_book, session.meet, session.share_book]
+claim never uses session.write_book except [session.erase_book, session.meet, session.share_book]
 claim never uses Book.erased except [session.erase_book]
 
 // Only a press or a key adds anyone to it, and only by the rule in guests.stet.

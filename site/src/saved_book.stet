@@ -4,29 +4,25 @@
 import json { Json }
 import storage
 import ./rules/book { Book, Edition }
-import ./session
 
 data SavedBook { met: List<Int> = [], edition: Edition = 0 }
 SavedBook is Json
 
-pub const book_key = "book"
+pub const storage_key = "book"
 
-live saved_book = storage.slot(book_key, SavedBook {}, on.outside_change: session.share_book())
+// This goes up with each word of another tab's save, and tabs.stet follows it.
+pub var news = 0
 
-pub fn read_book() -> Book {
-  text = Storage.get(:local, book_key) else return Book()
+live slot = storage.slot(storage_key, SavedBook {}, on.outside_change: @news += 1)
+
+// This asks the storage itself, since a tab that was frozen hasn't heard of the others' saves.
+pub fn load() -> Book {
+  text = Storage.get(:local, storage_key) else return Book()
   saved = json.try_decode<SavedBook>(text) else return Book()
   Book.listing(saved.met, edition: saved.edition)
 }
 
-pub fn write_book(book: Book) {
-  // Saving the book only sets its own slot, so it never touches the saved rice.
-  claim never uses Storage except [set_slot, Storage.get]
-  claim never uses session.write_save
-  claim before Storage.set(_, key, _) { key != session.progress_key }
-
-  set_slot(SavedBook { met: book.numbers(), edition: book.edition })
-}
-
 // The proofs can't see which key a slot writes, so they take this line on trust. Add nothing to it.
-fn set_slot(saved: SavedBook) { @saved_book.set(saved) }
+pub fn store(book: Book) {
+  @slot.set(SavedBook { met: book.numbers(), edition: book.edition })
+}

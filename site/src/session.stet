@@ -1,106 +1,105 @@
-// The game that's being played, its save, and the guest book. Only this file can change them.
-// Keep handlers out of it, so that they have to come through these functions, and past the claims
-// in app.stet.
-import json { Json }
-import storage
+// The game that's being played, the guest book, and when each is saved. Only this file can change
+// them. Keep handlers out of it, so that they have to come through these functions, and past the
+// claims in app.stet.
+import ./rules/book { Book }
 import ./rules/court { Courtier }
 import ./rules/game { Game }
 import ./rules/guests { Guests, can_be_met }
 import ./rules/hand { Hand }
 import ./rules/world { Bow, Happening, Room, World }
-import ./saved_book { book_key, read_book, write_book }
+import ./saved_book
+import ./saved_rice { Beginning, Progress, latest_beginning, most_throws }
 
-// Nobody could throw this often in sixty years. It keeps a forged save from overflowing.
-const most_throws = 1_000_000_000
+data Opening { began: Beginning, world: World, guests: Guests }
 
-// No clock gets this far, so this too only keeps a forged save from overflowing.
-const latest_beginning = 1_000_000_000_000_000
-
-// When the player began a game, in milliseconds, or 0 for the one that they were given. It tells
-// games apart and puts them in order. A count of them would start again if the save were lost.
-type Beginning = Int where 0 <= it <= latest_beginning
-
-data Progress { throws: Int = 0, began: Beginning = 0 } where 0 <= throws <= most_throws
-Progress is Json
-
-pub const progress_key = "progress"
-
-live progress = storage.slot(progress_key, Progress {})
-
-var began = read_save().began
-pub var world = saved_world()
-pub var guests = Guests(read_book())
-pub live square = @world.game.counted()
-
-fn saved_world() -> World { World(throws: read_save().throws) }
-
-// This asks the storage itself, since a tab that was frozen hasn't heard of the others' saves.
-fn read_save() -> Progress {
-  text = Storage.get(:local, progress_key) else return Progress {}
-  json.try_decode<Progress>(text) else Progress {}
+// How any game stands as it's opened, whether the page has just loaded or is replacing another.
+fn opening(progress: Progress, book: Book) -> Opening {
+  Opening { began: progress.began, world: World(throws: progress.throws), guests: Guests(book) }
 }
 
-fn write_save(saved: Progress) {
-  // Saving the rice never touches the saved book, by its own function or by its key.
-  claim never uses write_book
-  claim before Storage.set(_, key, _) { key != book_key }
+var at_load = opening(saved_rice.load(), saved_book.load())
+var began = @at_load.began
+pub var world = @at_load.world
+pub var guests = @at_load.guests
+pub live square = @world.game.counted()
 
-  @progress.set(saved)
+fn replace_game(next: Opening) {
+  (@began, @world, @guests) = (next.began, next.world, next.guests)
+}
+
+fn write_rice(progress: Progress) {
+  // Saving the rice only sets its own slot, so it never touches the saved book.
+  claim never uses Storage except [saved_rice.store]
+  claim never uses saved_book.store
+  claim before Storage.set(_, key, _) { key != saved_book.storage_key }
+
+  saved_rice.store(progress)
+}
+
+fn write_book(book: Book) {
+  // Saving the book only sets its own slot, so it never touches the saved rice.
+  claim never uses Storage except [saved_book.store]
+  claim never uses saved_rice.store
+  claim before Storage.set(_, key, _) { key != saved_rice.storage_key }
+
+  saved_book.store(book)
 }
 
 // Another tab may have begun a newer game or got farther in this one, and then that's what's kept.
-fn save() {
-  claim write_save called or (last read_save returned was and was.began > @began)
-  claim before write_save(now) { now.began == @began }
-  claim before write_save(now) {
-    last read_save returned was
+fn save_rice() {
+  claim write_rice called or (last saved_rice.load returned was and was.began > @began)
+  claim before write_rice(now) { now.began == @began }
+  claim before write_rice(now) {
+    last saved_rice.load returned was
       and (now.began > was.began or (now.began == was.began and now.throws >= was.throws))
   }
 
   // A reload takes back neither the count nor the courtiers' moves, in any lifetime of play.
-  claim before write_save(now) { Game(throws: now.throws).counted() >= @world.game.counted() }
-  claim before write_save(now) { now.throws >= min(@world.game.throws, 1_000_000_000) }
+  claim before write_rice(now) { Game(throws: now.throws).counted() >= @world.game.counted() }
+  claim before write_rice(now) { now.throws >= min(@world.game.throws, 1_000_000_000) }
 
-  saved = read_save()
+  saved = saved_rice.load()
   if saved.began > @began { return }
   throws = max(if saved.began == @began { saved.throws } else { 0 }, @world.game.throws_seen())
-  write_save(Progress { throws: min(throws, most_throws), began: @began })
+  write_rice(Progress { throws: min(throws, most_throws), began: @began })
 }
 
 // If another tab has begun a newer game, opens that as a reload would, and returns true.
 pub fn take_up_newer_game() -> Bool {
   claim never uses Storage except [Storage.get]
-  claim last read_save returned was and result == (was.began > old @began)
+  claim last saved_rice.load returned was and result == (was.began > old @began)
   claim if result {
-    last read_save returned was and @began == was.began and @world.game == Game(throws: was.throws)
+    last saved_rice.load returned was
+      and @began == was.began
+      and @world.game == Game(throws: was.throws)
   } else {
     @began == old @began and identical(@world, old @world) and identical(@guests, old @guests)
   }
 
   claim if result {
-    last read_book returned was and @guests.book == (old @guests.book).merged(was)
+    last saved_book.load returned was and @guests.book == (old @guests.book).merged(was)
   }
 
-  saved = read_save()
+  saved = saved_rice.load()
   if saved.began <= @began { return false }
-  @began = saved.began
-  @world = World(throws: saved.throws)
-  @guests = Guests(@guests.book.merged(read_book()))
+  replace_game(opening(saved, @guests.book.merged(saved_book.load())))
   true
 }
 
 // Gives this tab whoever is in the save, and the save whoever is in this tab.
 pub fn share_book() {
   claim before write_book(now) {
-    last read_book returned was and now == (old @guests.book).merged(was) and now == @guests.book
+    last saved_book.load returned was
+      and now == (old @guests.book).merged(was)
+      and now == @guests.book
   }
 
   claim write_book called
-    or (last read_book returned was
+    or (last saved_book.load returned was
       and was == (old @guests.book).merged(was)
       and was == @guests.book)
 
-  saved = read_book()
+  saved = saved_book.load()
   @guests.catch_up(saved)
   if @guests.book != saved { write_book(@guests.book) }
 }
@@ -135,7 +134,7 @@ pub fn let_go() {
     @guests.greeted_by_day is none
   }
 
-  if @world.let_go() { @guests = Guests(@guests.book) }
+  if @world.let_go() { @guests.forget_look() }
 }
 
 pub fn mark(courtier: Courtier) {
@@ -159,18 +158,18 @@ fn introduce(picked: Courtier) -> Bool {
   claim identical(@world, old @world)
 
   // Apart from what other tabs have done, it gains just the one who's picked, and loses nobody.
-  claim last read_book returned was and every courtier: Courtier {
+  claim last saved_book.load returned was and every courtier: Courtier {
     @guests.book.has(courtier)
       == ((old @guests.book).merged(was).has(courtier)
         or (courtier == picked and can_be_met(picked, @world.game)))
   }
 
-  claim last read_book returned was
+  claim last saved_book.load returned was
     and result
       == (can_be_met(picked, @world.game) and not (old @guests.book).merged(was).has(picked))
 
   // Catching up afterward could lose the newcomer, if this tab hadn't heard of an erasure.
-  @guests.catch_up(read_book())
+  @guests.catch_up(saved_book.load())
   @guests.meet(picked, @world.game)
 }
 
@@ -193,35 +192,34 @@ pub fn advance(milliseconds: u16) -> Happening? {
   claim World.advance.calls.size == 1
   claim last World.advance returned happened and result == happened
   claim before World.advance(_, passed) { passed == milliseconds }
-  claim after World.advance returned some(_) { save called }
-  claim if @world.game.counted() != old @world.game.counted() { save called }
+  claim after World.advance returned some(_) { save_rice called }
+  claim if @world.game.counted() != old @world.game.counted() { save_rice called }
 
   happening = @world.advance(milliseconds)
-  if happening is not none { save() }
+  if happening is not none { save_rice() }
   happening
 }
 
 pub fn start_over() {
-  claim before write_save(_) { @guests.book == old @guests.book }
+  claim before write_rice(_) { @guests.book == old @guests.book }
 
   // The new game is saved, and it's newer than this tab's and the saved one, whatever the clock
   // says.
-  claim write_save called
-  claim before write_save(now) {
-    last read_save returned was
+  claim write_rice called
+  claim before write_rice(now) {
+    last saved_rice.load returned was
       and now.throws == 0
       and now.began == @began
       and now.began >= min(max(was.began, old @began) + 1, 1_000_000_000_000_000)
   }
 
-  newest = max(read_save().began, @began)
-  @began = min(max(Clock.now().ms(), newest + 1), latest_beginning)
-  @world = World()
-  @guests = Guests(@guests.book)
-  write_save(Progress { began: @began })
+  newest = max(saved_rice.load().began, @began)
+  fresh = Progress { began: min(max(Clock.now().ms(), newest + 1), latest_beginning) }
+  replace_game(opening(fresh, @guests.book))
+  write_rice(fresh)
 }
 
 pub fn erase_book() {
-  @guests = Guests(@guests.book.merged(read_book()).erased())
+  @guests = Guests(@guests.book.merged(saved_book.load()).erased())
   write_book(@guests.book)
 }

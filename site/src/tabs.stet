@@ -1,14 +1,20 @@
 // What this tab does when another one saves.
-import storage
 import ./grip
+import ./saved_book
+import ./saved_rice
 import ./session
 import ./speaker { Speaker }
 
-// Nothing reads this. It listens for as long as the page is open.
-live rice_listener = storage.watch(session.progress_key, on.outside_change: hear_of_rice())
+task hear_of_book {
+  restart on saved_book.news
+
+  session.share_book()
+}
 
 // A flight plays out first, and its landing looks at the save again.
-fn hear_of_rice() {
+task hear_of_rice {
+  restart on saved_rice.news
+
   claim before session.take_up_newer_game() { session.world.game.flight is none }
 
   if session.world.game.flight is none { _ = give_way() }

@@ -288,6 +288,23 @@ test "starting over empties the book of a tab that's still open, even in the mid
   expect book_button(playing) == "Met 1 of 64" and total(playing) == "1"
 }
 
+test "a hidden tab hears of both saves, though it has no frames" {
+  tab = open_game(square: 3, met: [1, 2])
+  tab.hide()
+  tab.store(:local, "book", book_of([3]))
+  tab.store(:local, "progress", `{"throws":9,"began":5}`)
+  expect stored_book(tab) == book_of([1, 2, 3]) and total(tab) == "1,023"
+}
+
+test "a tab whose last save failed still hears of a newer game" {
+  tab = open_game(square: 3)
+  tab.set_storage_full(true)
+  tap_and_land(tab)
+  tab.set_storage_full(false)
+  tab.store(:local, "progress", `{"throws":9,"began":5}`)
+  expect total(tab) == "1,023"
+}
+
 // In the last test, three tabs do things at random, and are compared with this plain model of the
 // rules for the save. Its games are numbered in the order that they're begun.
 data Played { game: Int, throws: Int }

@@ -23,13 +23,16 @@ pub type Guests {
   claim if @greeted_by_day is some(friend) { @book.has(friend) }
 
 // How things stand as a throw begins.
-pub fn Guests.new(book: Book) -> Guests {
+pub fn Guests.new(take book: Book) -> Guests {
   claim result.book == book and result.newcomers.is_empty() and result.named is none
   claim result.greeted_by_day is none
   claim result.began_with_everyone == (every courtier: Courtier { book.has(courtier) })
 
   Guests { book, began_with_everyone: book.is_full() }
 }
+
+// Keeps only the book. A greeting by day is forgotten too.
+pub fn Guests.forget_look(edit self) { self = Guests(@book) }
 
 // Whether the buried palace's rice is hanging overhead, and this courtier is looking at you.
 pub spec fn can_be_met(courtier: Courtier, game: Game) -> Bool {

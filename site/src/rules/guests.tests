@@ -22,7 +22,7 @@ test "a newcomer glows until the next throw, and a second meeting only repeats t
   look = thrown(32, 1000)
   var guests = after_picking_everyone(look)
   expect guests.newcomers == [27] and (guests.honor(27), guests.honor(28)) == (:glow, :stranger)
-  guests = Guests(guests.book)
+  guests.forget_look()
   expect guests.named is none and not guests.meet(27, look)
   expect guests.named == 27 and guests.honor(27) == :garland and guests.book.count() == 1
 }
