@@ -2,19 +2,23 @@ import browser
 import math { pi }
 import ../rules/court { Courtier, first_head_part }
 import ../rules/guests { Honor }
-import ../stage/crowd { Figure, courtier_height, courtier_width }
+import ../stage/body {
+  courtier_height, courtier_width, crown_height, hat_height, hat_radius, leg_length, robe_width,
+  stacked_eye_height, standing_eye_height,
+}
+import ../stage/crowd { Figure }
 import ../stage/geometry { Point, both_sides, origin, scatter }
 import ./backdrops
 import ./garlands
 import ./paint { Paint }
 import ./pen { Pen }
 
-const leg_length = 7.0
-const robe_width = 0.86 * courtier_width
-
 // The head is the top of the triangle, and has this share of its height and its width.
 const head_share = 0.58
 const neck = Point(0.0, -(1.0 - head_share) * courtier_height)
+
+// The point between the eyes, from the hem's middle.
+const standing_bridge = Point(0.0, -standing_eye_height)
 
 pub fn draw(pen: Pen, figure: Figure, honor: Honor) {
   pen.placed(figure.foot, 0.0, figure.size, () => match figure.stance.place {
@@ -46,7 +50,7 @@ pub fn draw_portrait(context: CanvasRenderingContext2D, courtier: Courtier) {
   pen.placed(Point(side / 2.0, side), 0.0, side / 66.0, () => {
     draw_body(pen, courtier, :garland, kick: 0.0, head: upright)
     draw_head(pen, courtier)
-    draw_stare(pen, Point(0.0, -29.0))
+    draw_stare(pen, standing_bridge)
   })
 }
 
@@ -77,7 +81,7 @@ fn draw_standing(pen: Pen, figure: Figure, honor: Honor) {
     pen.placed(head.shift, head.angle, 1.0, () => {
       draw_head(pen, figure.stance.courtier)
       if figure.stance.is_watching {
-        draw_stare(pen, Point(0.0, -29.0))
+        draw_stare(pen, standing_bridge)
       } else {
         draw_profile(pen, inward)
       }
@@ -103,11 +107,11 @@ fn draw_body(pen: Pen, courtier: Courtier, honor: Honor, kick: F64, head: Nod) {
 fn draw_head(pen: Pen, courtier: Courtier) {
   pen.triangle(:gold, neck, head_share * robe_width, head_share * courtier_height)
   (cloth, lining) = robe(courtier)
-  crown = Point(0.0, 8.0 - courtier_height)
+  crown = Point(0.0, -crown_height)
   match courtier % 3 {
-    0 => pen.onion_dome(lining, crown, 21.0, 19.0)
+    0 => pen.onion_dome(lining, crown, 21.0, hat_height)
     1 => pen.block(:ink, 0.0, 11.0, crown.y - 13.0, crown.y)
-    else => pen.half_disc(cloth, crown, 11.0)
+    else => pen.half_disc(cloth, crown, hat_radius)
   }
 }
 
@@ -151,7 +155,7 @@ fn draw_stacked(pen: Pen, figure: Figure, honor: Honor, is_in_head: Bool) {
 
   if is_in_head { return }
 
-  bridge = Point(0.0, -0.3 * height)
+  bridge = Point(0.0, -stacked_eye_height * height.sign())
   if figure.stance.is_watching { return draw_stare(pen, bridge) }
   from = if figure.is_upside_down { pi } else { 0.0 }
   for side in both_sides {

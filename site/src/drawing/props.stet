@@ -5,6 +5,7 @@ import ../rules/world { Room }
 import ../stage/borrowings { Borrowing, banner_length }
 import ../stage/crowd { giant_size, on_giant }
 import ../stage/geometry { Point, both_sides, mix, origin, ramp }
+import ../stage/scenery { floor_y }
 import ./garlands
 import ./pen { Pen }
 
@@ -16,7 +17,7 @@ pub fn draw(pen: Pen, borrowing: Borrowing, is_awake: Bool) {
     :banner => draw_banner(pen)
     :basin => draw_basin(pen, is_playing: borrowing.is_home)
     :flagpole => draw_flagpole(pen, has_flag: not borrowing.is_on_giant)
-    :garland => draw_garland(pen)
+    :beads => draw_beads(pen)
   })
 }
 
@@ -81,7 +82,8 @@ fn draw_flagpole(pen: Pen, has_flag: Bool) {
   pen.line(:coral, 3.0, [origin, tip])
 }
 
-fn draw_garland(pen: Pen) {
+// They hang on the hall at first, and end up as the giant's smile.
+fn draw_beads(pen: Pen) {
   for i in -5..=5 {
     pen.disc(:dark_coral, Point(9.0 * F64(i), 20.0 - 0.7 * F64(i * i)), 6.0)
   }
@@ -119,7 +121,7 @@ pub fn draw_carpet(pen: Pen, round: Round, room: Room) {
 
 // It runs from the giant's feet to the front of the floor, however deep that is.
 fn carpet_edge(room: Room, side: F64, distance: F64) -> Point {
-  start = on_giant(Point(side * (70.0 + 0.8 * distance), 700.0), room)
+  start = on_giant(Point(side * (70.0 + 0.8 * distance), floor_y), room)
   Point(start.x, mix(start.y, 870.0 + room.depth, distance / 170.0))
 }
 
@@ -129,7 +131,8 @@ fn draw_candle(pen: Pen) {
   pen.onion_dome(:yellow, Point(0.0, -6.0), 9.0, 14.0)
 }
 
-// It's wound round the turban, since on the giant's chest it would hide the watchers.
+// The flowers that it wears once it knows you. They're wound round the turban, since on its chest
+// they would hide the watchers.
 pub fn draw_giants_garland(pen: Pen, room: Room) {
   pen.placed(
     on_giant(Point(0.0, 356.0), room),

@@ -6,7 +6,7 @@ import ./crowd { giant_size, on_giant }
 import ./geometry { Point }
 
 // These become its turban, its eyes, its arms, its bowl, its chopsticks and its smile.
-pub type Prop = dome | gong | banner | basin | flagpole | garland
+pub type Prop = dome | gong | banner | basin | flagpole | beads
 
 // A prop stays at a stop from `round` until its next one. Its last stop is on the giant.
 data Stop { round: Int, at: Point, angle: F64 }
@@ -79,7 +79,7 @@ const journeys: List<Journey> = [
     stops: [stop(0, 222.0, 270.0, 0.0), stop(17, 388.0, 640.0, 0.14), stop(31, 336.0, 504.0, 0.08)],
   },
   Journey {
-    prop: :garland,
+    prop: :beads,
     stops: [stop(0, 0.0, 296.0, 0.0), stop(20, -320.0, 344.0, 0.0), stop(32, 0.0, 470.0, 0.0)],
   },
 ]
@@ -108,7 +108,7 @@ pub fn Borrowing.fitted(self, room: Room) -> Borrowing {
 }
 
 // Only what's on the giant's head may hide a courtier, since none of those is watching.
-pub fn Borrowing.is_in_front(self) -> Bool { @is_on_giant and @prop is :dome | :gong | :garland }
+pub fn Borrowing.is_in_front(self) -> Bool { @is_on_giant and @prop is :dome | :gong | :beads }
 
 test "nothing is touched by day, and the giant is finished for the throw that fills the board" {
   expect borrowings(0).all(it => it.is_home)

@@ -1,10 +1,7 @@
 // Fits the stage to the canvas. On the stage, x is 0 at the palace's middle, and y runs downward.
 import ../rules/world { Room, World }
 import ./geometry { Point, mix, ramp }
-
-// This much of the stage always shows. A canvas of another shape shows more around it.
-const stage_width = 960.0
-const stage_height = 860.0
+import ./scenery { stage_height, stage_width }
 
 // Most of a tall canvas's spare height goes to the sky. In a look that would be blank rice, so most
 // goes to the floor.

@@ -2,15 +2,15 @@
 import math { pi }
 import ../rules/court { Courtier, Part, Round, Spot, Stance, stances, staring }
 import ../rules/world { Room, World, bow_time }
+import ./body {
+  courtier_height, courtier_width, leg_length, stacked_eye_height, standing_eye_height,
+}
 import ./drift
 import ./geometry { Point, ease, mix, ramp, scatter }
-
-pub const courtier_width = 60.0
-pub const courtier_height = 50.0
+import ./scenery { floor_y, terrace_y }
 
 // The giant stands at the bottom of the stairs, unless it has room to grow down from its tip.
 const giant_tip = Point(0.0, 300.0)
-const giant_foot = 700.0
 
 // With this much extra floor, the buried court spreads out over it.
 const least_depth = 250.0
@@ -28,7 +28,11 @@ pub data Figure {
 
 // The point between the eyes.
 pub fn Figure.face(self) -> Point {
-  up = if @stance.place is :standing(_) { 36.0 } else if @is_upside_down { -15.0 } else { 15.0 }
+  up = match @stance.place {
+    :standing(_) => leg_length + standing_eye_height
+    :stacked(_) => if @is_upside_down { -stacked_eye_height } else { stacked_eye_height }
+  }
+
   @foot.moved(0.0, -(up + @hop) * @size)
 }
 
@@ -41,13 +45,13 @@ pub fn giant_size(room: Room) -> F64 {
 pub fn on_giant(point: Point, room: Room) -> Point { giant_tip.toward(point, giant_size(room)) }
 
 // Each ledge has `spots` on both sides of the palace, and none of them is ever behind the giant.
-table Ledge    | spots: Int | y: F64 | inner: F64 | outer: F64 {
-  hall_roof    | 2          | 270.0  | 112.0      | 228.0
-  wing_roof    | 3          | 330.0  | 232.0      | 404.0
-  terrace      | 7          | 640.0  | 225.0      | 860.0
-  back_floor   | 12         | 758.0  | 30.0       | 820.0
-  middle_floor | 12         | 804.0  | 0.0        | 800.0
-  front_floor  | 12         | 850.0  | 20.0       | 840.0
+table Ledge    | spots: Int | y: F64    | inner: F64 | outer: F64 {
+  hall_roof    | 2          | 270.0     | 112.0      | 228.0
+  wing_roof    | 3          | 330.0     | 232.0      | 404.0
+  terrace      | 7          | terrace_y | 225.0      | 860.0
+  back_floor   | 12         | 758.0     | 30.0       | 820.0
+  middle_floor | 12         | 804.0     | 0.0        | 800.0
+  front_floor  | 12         | 850.0     | 20.0       | 840.0
 }
 
 // Lists the courtiers from the back of the stage to the front.
@@ -107,7 +111,7 @@ fn on_ledge(spot: Spot, round: Round, room: Room) -> (Point, F64) {
   panic("the ledges have fewer spots than the court uses")
 }
 
-fn giant_base(room: Room) -> F64 { on_giant(Point(0.0, giant_foot), room).y }
+fn giant_base(room: Room) -> F64 { on_giant(Point(0.0, floor_y), room).y }
 
 // A deep floor has six rows in front of the giant, which grow with it.
 fn on_deep_floor(row: Int, x: F64, room: Room) -> (Point, F64) {
@@ -129,7 +133,7 @@ fn in_giant(stance: Stance, part: Part, room: Room) -> Figure {
   column = if is_upside_down { F64(index - upright) + 1.0 } else { F64(index) + 0.5 }
   rows_below = 8 - upright + (if is_upside_down { 1 } else { 0 })
   x = (column - F64(upright) / 2.0) * courtier_width
-  foot = on_giant(Point(x, giant_foot - F64(rows_below) * courtier_height), room)
+  foot = on_giant(Point(x, floor_y - F64(rows_below) * courtier_height), room)
   Figure { stance, foot, size: giant_size(room), is_upside_down }
 }
 

@@ -2,6 +2,7 @@
 import ../rules/world { World }
 import ./camera { Camera }
 import ./geometry { Point, mix, ramp }
+import ./scenery { stage_height }
 
 // The drift's level once each of these squares is filled. It begins below the stage, and then
 // covers the floor, the stairs, the board, the roofs and the horizon.
@@ -38,7 +39,7 @@ pub fn Drift.new(world: World, camera: Camera) -> Drift {
   ground = camera.bottom() + camera.tilt
 
   // A tall canvas shows more floor, which the first spill has to climb.
-  extra_floor = (ground - 860.0) * ramp(fullness, 17.0, 13.0)
+  extra_floor = (ground - stage_height) * ramp(fullness, 17.0, 13.0)
   grip = ramp(fullness, 20.0, 30.0) * (1.0 - 0.8 * lift)
 
   // It starts as a mound, flattens into a horizon, and at last curves like a planet.

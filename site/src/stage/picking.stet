@@ -2,14 +2,16 @@
 import widgets/list_keys
 import ../rules/book { Book }
 import ../rules/court { Courtier }
-import ./crowd { Figure, courtier_height, courtier_width }
+import ./body {
+  courtier_height, courtier_width, crown_height, face_radius, hat_height, hat_radius, leg_length,
+  robe_share,
+}
+import ./crowd { Figure }
 import ./drift { Drift }
 import ./geometry { Point }
 
 // A press may miss a face by this many of the screen's pixels.
 const near_miss = 24.0
-
-const face_radius = 14.0
 
 // The watcher who shows at `point`, or else the one whose face is nearest, if that's near enough.
 // The crowd runs from back to front, and `scale` is how many pixels make one of the stage's units.
@@ -76,9 +78,10 @@ fn covers(figure: Figure, point: Point) -> Bool {
   up = (figure.foot.y - point.y) / (if figure.is_upside_down { -figure.size } else { figure.size })
   if figure.stance.place is :stacked(_) { return is_in_robe(across, up) }
 
-  // One who's standing has a narrower robe, with legs below it and a hat above.
+  // One who's standing is a robe, and a strip from their feet to the top of their hat.
   above_feet = up - figure.hop
-  is_in_robe(across / 0.86, above_feet - 7.0) or (across <= 11.0 and 0.0 <= above_feet <= 68.0)
+  is_in_robe(across / robe_share, above_feet - leg_length)
+    or (across <= hat_radius and 0.0 <= above_feet <= leg_length + crown_height + hat_height)
 }
 
 fn is_in_robe(across: F64, up: F64) -> Bool {
