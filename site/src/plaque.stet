@@ -26,11 +26,11 @@ pub view Plaque() {
 view Postscript() {
   if session.world.game.is_look() and session.guests.named is some(courtier) {
     // A new element is read out even if it has the same name as the last.
-    <strong class="name" key={session.guests.greetings}>{person(courtier).name}</strong>
+    <strong class="name" key={session.guests.announcement_key}>{person(courtier).name}</strong>
   } else if session.guests.newcomers.last() is some(newcomer) {
     <Introduction courtier={newcomer}/>
   } else if session.guests.greeted_by_day is some(friend) {
-    <Introduction courtier={friend} key={session.guests.greetings}/>
+    <Introduction courtier={friend} key={session.guests.announcement_key}/>
   } else if session.guests.book.is_empty() {
     <Hint/>
   }

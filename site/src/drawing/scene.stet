@@ -91,7 +91,7 @@ fn draw_heaps(pen: Pen, sheet: Sheet, world: World) {
 fn draw_handle(pen: Pen, sheet: Sheet, world: World) {
   Point { x, y } = sheet.ring()
   depth = mix(10.0, 200.0, ramp(world.fullness(), 22.0, 32.0))
-  ring = Point(x, min(y, level(world.fullness()) + depth + world.bounce.offset))
+  ring = Point(x, min(y, level(world.fullness()) + depth + world.board.bounce.offset))
   opacity = if sheet.hoisted > 0.0 { ramp(world.lift(), 0.5, 0.0) } else { 1.0 }
   pen.faded(opacity, () => board.draw_ring(pen, ring, world.hand.pull()))
 

@@ -12,9 +12,11 @@ pub type Guests {
   pub readonly newcomers: List<Courtier> = [],
   pub readonly named: Courtier? = none,
   pub readonly greeted_by_day: Courtier? = none,
-  pub readonly greetings: Size = 0,
   pub readonly last_marked: Courtier? = none,
   pub readonly began_with_everyone: Bool,
+
+  // This changes whenever someone gives their name, so that the plaque reads even the same one out.
+  pub readonly announcement_key: Size = 0,
 }
   claim if @began_with_everyone {
     every courtier: Courtier { @book.has(courtier) }
@@ -55,7 +57,7 @@ pub fn Guests.meet(edit self, picked: Courtier, game: Game) -> Bool {
 
   if not game.is_time_to_meet() or not is_watching(picked, game.round()) { return false }
   @named = picked
-  @greetings += 1
+  @announcement_key += 1
   if @book.has(picked) { return false }
   @book.add(picked)
   @newcomers.push(picked)
@@ -70,7 +72,7 @@ pub fn Guests.greet(edit self, picked: Courtier, game: Game) -> Bool {
 
   if game.is_buried() or not @book.has(picked) { return false }
   @greeted_by_day = picked
-  @greetings += 1
+  @announcement_key += 1
   true
 }
 

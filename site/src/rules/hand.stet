@@ -26,6 +26,11 @@ pub fn Hand.pull(self) -> Pull {
   }
 }
 
+// A held key pulls harder as time passes.
+pub fn Hand.wind_up(edit self, milliseconds: u16) {
+  if self is :pressing(held) { self = :pressing(held + milliseconds) }
+}
+
 // How far it's pulling to the right, from -1 to 1.
 pub fn Hand.lean(self) -> F64 {
   if self is :dragging(_, across) { across.tanh() } else { 0.0 }

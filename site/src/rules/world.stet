@@ -3,7 +3,8 @@ import ./court { Courtier }
 import ./flight { Flight }
 import ./game { Game }
 import ./hand { Hand }
-import ./spring { Spring, full_stretch, stretch }
+import ./rubber { Rubber }
+import ./spring { full_stretch, stretch }
 
 pub type Happening = split | landing
 
@@ -16,24 +17,26 @@ pub const bow_time = 800
 
 pub data Bow { courtier: Courtier, elapsed: Size = 0 }
 
+// The court hops just after a landing. Until the first, it counts as this many seconds ago, which
+// is long enough for every hop to be over.
+const long_ago = 60.0
+
 // Other files can't write these fields, so the claims here cover all that can happen to a world.
 pub type World {
   pub readonly game: Game,
   pub readonly hand: Hand = :empty,
-  pub readonly bounce: Spring = Spring {},
-  pub readonly sway: Spring = Spring {},
+  pub readonly board: Rubber = Rubber {},
   pub readonly seconds: F64 = 0.0,
-  pub readonly seconds_since_landing: F64 = 60.0,
+  pub readonly seconds_since_landing: F64 = long_ago,
   pub readonly room: Room = Room {},
   pub readonly bows: List<Bow> = [],
 
   // Where the hand alone has taken the board since it took hold, with no knock or wobble.
-  calm_bounce: Spring = Spring {},
-  calm_sway: Spring = Spring {},
+  calm_board: Rubber = Rubber {},
 }
   // The board never sinks past its full stretch. Any lower, it would hang over those on the roofs.
-  claim @bounce.offset <= F64(full_stretch(@game.filled()))
-  claim @calm_bounce.offset <= F64(full_stretch(@game.filled()))
+  claim @board.bounce.offset <= F64(full_stretch(@game.filled()))
+  claim @calm_board.bounce.offset <= F64(full_stretch(@game.filled()))
   // Whoever bows is upright again within a second.
   claim every bow in @bows { bow.elapsed < 1000 }
 
@@ -46,19 +49,12 @@ pub fn World.new(throws: Size = 0) -> World {
 
 // Takes hold of the board, moves it or drops it. None of those throws anything.
 pub fn World.set_hand(edit self, hand: Hand) {
-  claim identical(self, World {
-    ..old self,
-    hand,
-    calm_bounce: @calm_bounce,
-    calm_sway: @calm_sway,
-  })
+  claim identical(self, World { ..old self, hand, calm_board: @calm_board })
 
   // With less motion, a hand always finds the board at rest.
-  claim if old @hand is :empty {
-    @calmed().bounce == Spring {} and @calmed().sway == Spring {}
-  }
+  claim if old @hand is :empty { @calmed().board == Rubber {} }
 
-  if @hand is :empty { (@calm_bounce, @calm_sway) = (Spring {}, Spring {}) }
+  if @hand is :empty { @calm_board = Rubber {} }
   @hand = hand
 }
 
@@ -97,7 +93,7 @@ pub fn World.let_go(edit self) -> Bool {
   was_thrown = @game.let_go(@hand.pull())
 
   // A mere poke still shakes the board, to show that it's rubber.
-  if not was_thrown { @bounce.knock(@game.filled(), 14.0) }
+  if not was_thrown { @board.bounce.knock(@game.filled(), 14.0) }
   @hand = :empty
   was_thrown
 }
@@ -137,14 +133,30 @@ pub fn World.advance(edit self, milliseconds: u16) -> Happening? {
     }
   }
 
+  @advance_bows(milliseconds)
+  @advance_clocks(milliseconds)
+  @hand.wind_up(milliseconds)
+  @advance_board(milliseconds)
+  @advance_flight(milliseconds)
+}
+
+fn World.advance_bows(edit self, milliseconds: u16) {
   @bows = @bows
     .filter(it => it.elapsed + milliseconds < bow_time)
     .map(it => Bow { ..it, elapsed: it.elapsed + milliseconds })
+}
+
+fn World.advance_clocks(edit self, milliseconds: u16) {
   @seconds += F64(milliseconds) / 1000.0
   @seconds_since_landing += F64(milliseconds) / 1000.0
-  if @hand is :pressing(held) { @hand = :pressing(held + milliseconds) }
-  @move_board(milliseconds)
+}
 
+fn World.advance_board(edit self, milliseconds: u16) {
+  @board.advance(@hand, @game.filled(), milliseconds)
+  if @hand is not :empty { @calm_board.advance(@hand, @game.filled(), milliseconds) }
+}
+
+fn World.advance_flight(edit self, milliseconds: u16) -> Happening? {
   had_split = (try @game.flight).has_split()
   @game.advance(milliseconds)
   if @game.flight is some(flight) {
@@ -152,25 +164,8 @@ pub fn World.advance(edit self, milliseconds: u16) -> Happening? {
   }
 
   @seconds_since_landing = 0.0
-  @bounce.knock(@game.filled(), stretch(@game.filled(), 30) - 22.0)
+  @board.bounce.knock(@game.filled(), stretch(@game.filled(), 30) - 22.0)
   :landing
-}
-
-fn World.move_board(edit self, milliseconds: Int) {
-  square = @game.filled()
-  if @hand is :empty {
-    @bounce.wobble(square, milliseconds)
-    @sway.wobble(square, milliseconds)
-  } else {
-    (down, across) = (stretch(square, @hand.pull()), 110.0 * @hand.lean())
-    @bounce.follow(down, milliseconds)
-    @sway.follow(across, milliseconds)
-    @calm_bounce.follow(down, milliseconds)
-    @calm_sway.follow(across, milliseconds)
-  }
-
-  @bounce.stop_at(F64(full_stretch(square)))
-  @calm_bounce.stop_at(F64(full_stretch(square)))
 }
 
 // How far along its arc the rice is, from 0 on the board to 1 at the top.
@@ -185,9 +180,11 @@ pub fn World.fullness(self) -> F64 {
 pub fn World.calmed(self) -> World {
   claim result.game == @game and identical(result.room, @room)
   claim result.seconds == 0.0 and result.seconds_since_landing == 60.0 and result.bows.is_empty()
-  claim if @hand is :empty { result.bounce.offset == 0.0 and result.sway.offset == 0.0 }
+  claim if @hand is :empty {
+    result.board.bounce.offset == 0.0 and result.board.sway.offset == 0.0
+  }
 
   still = World { game: @game, room: @room }
   if @hand is :empty { return still }
-  World { ..still, hand: @hand, bounce: @calm_bounce, sway: @calm_sway }
+  World { ..still, hand: @hand, board: @calm_board }
 }

@@ -24,7 +24,7 @@ test "a throw splits once and then lands once" {
 test "a held board follows the hand" {
   var world = World { game: Game(), hand: :dragging(100, 0.0) }
   _ = world.advance(500)
-  expect world.bounce.offset.is_near(103.0, 0.1)
+  expect world.board.bounce.offset.is_near(103.0, 0.1)
 }
 
 // Handles the board in any way, and then leaves it alone.
@@ -36,7 +36,7 @@ fn handled(square: Square, moves: [Move]) -> World {
 }
 
 fn calm_board(world: World) -> (F64, F64) {
-  (world.calmed().bounce.offset, world.calmed().sway.offset)
+  (world.calmed().board.bounce.offset, world.calmed().board.sway.offset)
 }
 
 test "with less motion, a hand that keeps still moves nothing, even through a landing" (

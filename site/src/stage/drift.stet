@@ -51,7 +51,7 @@ pub fn Drift.new(world: World, camera: Camera) -> Drift {
     reach: camera.reach() + 2.0,
     bottom: camera.bottom(),
     lift,
-    dent: Point(grip * world.sway.offset, grip * world.bounce.offset),
+    dent: Point(grip * world.board.sway.offset, grip * world.board.bounce.offset),
   }
 }
 

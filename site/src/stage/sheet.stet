@@ -11,8 +11,8 @@ pub fn Sheet.new(world: World) -> Sheet {
   hoisted = ramp(world.fullness(), 19.0, 27.0) * world.lift()
   freedom = 1.0 - 0.8 * hoisted
   Sheet {
-    sag: 14.0 + load + freedom * world.bounce.offset,
-    lean: freedom * world.sway.offset,
+    sag: 14.0 + load + freedom * world.board.bounce.offset,
+    lean: freedom * world.board.sway.offset,
     hoisted,
   }
 }
